@@ -1,0 +1,49 @@
+// The mayor's head, and what the town takes it to be saying. Nothing here knows about the keys.
+import ./spring { Spring, full_swing }
+
+// The head is nearly still while both of its swings are narrower than this.
+pub const still_percent = 20
+
+const still_swing = full_swing * still_percent / 100
+const still_energy = still_swing * still_swing
+
+// A full stop or a sharp sidestep gives a little over half of a full swing.
+const nod_leverage = 800
+const shake_leverage = 660
+
+pub type Answer = approved | rejected | undecided
+
+// How much the speed of the body under the head changed in one tick.
+pub data Jolt { forward: Int = 0, sideways: Int = 0 }
+
+pub data Head { nod: Spring = Spring {}, shake: Spring = Spring {} }
+
+// The head one tick later. It lags behind the body, so braking throws it forward.
+pub fn Head.after(self, jolt: Jolt) -> Head {
+  // Only a change of pace can widen a nod, and only a swerve can widen a shake.
+  claim if jolt.forward == 0 { result.nod.energy() <= @nod.energy() }
+  claim if jolt.sideways == 0 { result.shake.energy() <= @shake.energy() }
+
+  Head {
+    nod: @nod.after(:nod, -jolt.forward * nod_leverage),
+    shake: @shake.after(:shake, -jolt.sideways * shake_leverage),
+  }
+}
+
+// An exact tie is a refusal, since that leaves the town as it was.
+pub fn Head.answer(self) -> Answer {
+  spec is_nearly_still = @nod.energy() < still_energy and @shake.energy() < still_energy
+  claim (result == :undecided) == is_nearly_still
+  claim (result == :approved) == (not is_nearly_still and @nod.energy() > @shake.energy())
+
+  // Nothing becomes law without a nod, and nobody is turned down without a shake.
+  claim if @nod == Spring {} { result != :approved }
+  claim if @shake == Spring {} { result != :rejected }
+
+  // A head that's bent a fifth of the way to its stop is never called still.
+  claim if @nod.bend.abs() >= 200_000 or @shake.bend.abs() >= 200_000 { result != :undecided }
+
+  (nod, shake) = (@nod.energy(), @shake.energy())
+  if max(nod, shake) < still_energy { return :undecided }
+  if nod > shake { :approved } else { :rejected }
+}

@@ -1,0 +1,59 @@
+// One direction in which the mayor's neck can swing.
+
+// The neck hits its stop at this bend.
+pub const full_swing = 1_000_000
+
+pub type Bend = Int where -full_swing <= it <= full_swing
+
+// `momentum` is measured by the bend that it would carry the spring to. A free spring then goes
+// round a circle in these two numbers, and the circle's radius is the width of its swing.
+pub data Spring { bend: Bend = 0, momentum: Bend = 0 }
+
+const million = 1_000_000
+
+// Each tick turns the circle by a small angle, whose cosine and sine are given in millionths. Both
+// are a little short, so that a swing halves in 3 seconds. A nod takes 1.1 seconds, and a shake
+// 0.8.
+pub table Axis | cosine: Int | sine: Int {
+  nod          | 998_755     | 23_775
+  shake        | 998_503     | 32_688
+}
+
+// The square of the swing's width. It counts momentum, since a head that's rushing through the
+// middle of its swing is far from still.
+pub fn Spring.energy(self) -> Int { @bend * @bend + @momentum * @momentum }
+
+// The swing's width as a share of the full swing, rounded down.
+pub fn Spring.percent(self) -> Int {
+  (F64(@energy()).sqrt() * 100.0 / F64(full_swing)).floor().to_int_clamped(0, 100)
+}
+
+// How far the spring is bent just now, from -1 to 1.
+pub fn Spring.lean(self) -> F64 { F64(@bend) / F64(full_swing) }
+
+// The spring one tick later.
+pub fn Spring.after(self, axis: Axis, push: Int) -> Spring {
+  // Left alone, a swing only ever dies down.
+  claim if push == 0 { result.energy() < @energy() or result.energy() == 0 }
+
+  bend = (axis.cosine * @bend + axis.sine * @momentum) / million
+  momentum = (axis.cosine * @momentum - axis.sine * @bend) / million
+  proof turning_loses_energy(axis, @bend, @momentum)
+  proof rounding_adds_no_energy(axis.cosine * @bend + axis.sine * @momentum, within_stops(bend))
+  proof rounding_adds_no_energy(axis.cosine * @momentum - axis.sine * @bend, within_stops(momentum))
+  Spring { bend: within_stops(bend), momentum: within_stops(momentum + push) }
+}
+
+fn within_stops(bend: Int) -> Bend { bend.clamp(-full_swing, full_swing) }
+
+spec fn square(n: Int) -> Int { n * n }
+
+proof fn turning_loses_energy(axis: Axis, x: Int, y: Int) {
+  spec turned = square(axis.cosine * x + axis.sine * y) + square(axis.cosine * y - axis.sine * x)
+  claim turned <= (square(million) - 1) * (square(x) + square(y))
+}
+
+proof fn rounding_adds_no_energy(exact: Int, rounded: Int) {
+  require 0 <= rounded * million <= exact or exact <= rounded * million <= 0
+  claim square(million) * square(rounded) <= square(exact)
+}
