@@ -1,0 +1,64 @@
+import ./head { Head }
+
+data Figure { walker: Walker = Walker {}, head: Head = Head {} }
+
+const walk = Controls { is_walking: true }
+const stand = Controls {}
+
+fn Figure.hold(edit self, controls: Controls, time: Duration) {
+  for _ in 0..time.ms() * units.ticks_per_second / 1000 {
+    walker = @walker.after(controls)
+    @head = @head.after(walker.jolt_since(@walker))
+    @walker = walker
+  }
+}
+
+test "setting off never counts as a nod" {
+  var figure = Figure {}
+  for _ in 0..120 {
+    figure.hold(walk, 25ms)
+    expect figure.head.answer() == :undecided
+  }
+
+  expect figure.walker.speed == top_speed
+}
+
+test "one stop keeps him nodding for four seconds" {
+  var figure = Figure {}
+  figure.hold(walk, 3s)
+  figure.hold(stand, 4s)
+  expect figure.head.answer() == :approved and figure.head.shake.percent() == 0
+  figure.hold(stand, 1s)
+  expect figure.head.answer() == :undecided
+}
+
+test "a sidestep of any length from the middle shakes the head" {
+  var figure = Figure {}
+  figure.hold(Controls { sidestep: each(:up, :down) }, each(100ms, 250ms, 400ms, 550ms, 1s))
+  figure.hold(stand, 500ms)
+  expect figure.head.answer() == :rejected and figure.head.nod.percent() == 0
+}
+
+test "leaning on the curb doesn't move the head" {
+  var figure = Figure { walker: Walker { across: curb } }
+  for _ in 0..5 {
+    figure.hold(Controls { sidestep: :down }, 400ms)
+    figure.hold(stand, 400ms)
+  }
+
+  expect figure.head == Head {}
+}
+
+fn shake_after_two_sidesteps(pause: Duration) -> Int {
+  var figure = Figure {}
+  figure.hold(Controls { sidestep: :up }, 300ms)
+  figure.hold(stand, pause)
+  figure.hold(Controls { sidestep: :down }, 300ms)
+  figure.hold(stand, 200ms)
+  figure.head.shake.percent()
+}
+
+test "stepping straight back widens a shake, and stepping back half a beat later calms it" {
+  expect shake_after_two_sidesteps(100ms) > 90
+  expect shake_after_two_sidesteps(500ms) < 20
+}
