@@ -1,0 +1,11 @@
+// A proposal that's being held up beside the route.
+import ./head { Answer, Head }
+import ./proposal { Proposal }
+
+// A distance along the route. Nothing stands on the starting line or behind it.
+pub type Along = Int where it > 0
+
+// `heard` is the head as it was when the mayor passed.
+pub data Petition { proposal: Proposal, at: Along, heard: Head? = none }
+
+pub fn Petition.answer(self) -> Answer? { @heard.map(head => head.answer()) }
