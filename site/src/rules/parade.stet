@@ -1,4 +1,6 @@
 // One parade, from the first step to the town hall.
+import ./band { Band, Pace }
+import ./goose { Goose }
 import ./head { Head }
 import ./petition { Petition }
 import ./units { meter }
@@ -10,9 +12,12 @@ const last_stretch = 7 * meter
 // Other files can't write these fields, and `tick` is the only function that changes them.
 pub type Parade {
   pub readonly petitions: List<Petition>,
+  pub readonly geese: List<Goose>,
+  pub readonly band: Band,
   pub readonly length: Int,
   pub readonly walker: Walker = Walker {},
   pub readonly head: Head = Head {},
+  pub readonly ticks: Int = 0,
 }
   // The petitions that have been heard are exactly those that the mayor has passed.
   claim every petition in @petitions {
@@ -20,7 +25,7 @@ pub type Parade {
   }
   claim every petition in @petitions { petition.at <= @length }
 
-pub fn Parade.new(petitions: [Petition]) -> Parade {
+pub fn Parade.new(petitions: [Petition], geese: [Goose], band_pace: Pace) -> Parade {
   claim result.petitions.size == petitions.size
   claim every i in 0..petitions.size { result.petitions[i].proposal == petitions[i].proposal }
 
@@ -29,11 +34,18 @@ pub fn Parade.new(petitions: [Petition]) -> Parade {
 
   Parade {
     petitions: petitions.map(petition => Petition { ..petition, heard: none }),
+    geese,
+    band: Band { pace: band_pace },
     length: farthest + last_stretch,
   }
 }
 
 pub fn Parade.is_over(self) -> Bool { @walker.distance >= @length }
+
+// The band waits for the mayor's first step, and halts at the town hall.
+pub fn Parade.is_under_way(self) -> Bool { @walker.distance > 0 and not @is_over() }
+
+pub fn Parade.geese_startled(self) -> Int { @geese.count(goose => goose.startled_at is not none) }
 
 pub fn Parade.tick(edit self, controls: Controls) {
   // The keys never move the head: it depends on nothing but the change in the walker's speed.
@@ -47,11 +59,35 @@ pub fn Parade.tick(edit self, controls: Controls) {
     @petitions[i] == if is_passed { Petition { ..before, heard: @head } } else { before }
   }
 
-  walker = @walker.after(controls)
+  // The band always gains ground and never passes him, so a parade can't get stuck.
+  claim if old @is_under_way() {
+    @walker.distance - @band.gap > old @walker.distance - old @band.gap
+  }
+
+  is_band_marching = @is_under_way()
+  least_speed = if is_band_marching { @band.least_speed() } else { 0 }
+  is_blocked = startle_geese(edit @geese, @walker, @ticks)
+  walker = @walker.after(controls, least_speed: least_speed, is_blocked: is_blocked)
+  if is_band_marching { @band.follow(walker.speed) }
+
   @head = @head.after(walker.jolt_since(@walker))
   @walker = walker
+  @ticks += 1
 
   for edit petition in @petitions {
     if petition.heard is none and petition.at <= walker.distance { petition.heard = @head }
   }
+}
+
+// Returns true if the walker bumped into any.
+fn startle_geese(edit geese: [Goose], walker: Walker, now: Int) -> Bool {
+  var is_bumped = false
+  for edit goose in geese {
+    if goose.is_touching(walker) {
+      goose.startled_at = now
+      is_bumped = true
+    }
+  }
+
+  is_bumped
 }

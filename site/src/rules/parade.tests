@@ -1,10 +1,10 @@
 import ./head { Answer }
-import ./samples { hold, petition_at, stand, swerve_up, walk, walk_to }
+import ./samples { hold, petition_at, quiet_parade, stand, swerve_up, walk, walk_to }
 
 fn answers(parade: Parade) -> List<Answer?> { parade.petitions.map(it => it.answer()) }
 
 test "a stroll leaves a petition undecided, a stop approves one, and a swerve rejects one" {
-  var parade = Parade([petition_at(5), petition_at(10), petition_at(20)])
+  var parade = quiet_parade([petition_at(5), petition_at(10), petition_at(20)])
   walk_to(edit parade, 8)
   expect answers(parade) == [:undecided, none, none]
   hold(edit parade, stand, 300ms)
@@ -17,7 +17,7 @@ test "a stroll leaves a petition undecided, a stop approves one, and a swerve re
 }
 
 test "a nod that was meant for one petition carries on to the next" {
-  var parade = Parade([petition_at(6), petition_at(9), petition_at(20)])
+  var parade = quiet_parade([petition_at(6), petition_at(9), petition_at(20)])
   walk_to(edit parade, 5)
   hold(edit parade, stand, 300ms)
   walk_to(edit parade, 20)
@@ -25,16 +25,45 @@ test "a nod that was meant for one petition carries on to the next" {
 }
 
 test "stopping just past a petition is too late" {
-  var parade = Parade([petition_at(5)])
+  var parade = quiet_parade([petition_at(5)])
   walk_to(edit parade, 5)
   hold(edit parade, stand, 1s)
   expect parade.head.answer() == :approved and answers(parade) == [:undecided]
 }
 
 test "petitions that are out of order, or on the same spot, are each heard" {
-  var parade = Parade([petition_at(9), petition_at(3), petition_at(9)])
+  var parade = quiet_parade([petition_at(9), petition_at(3), petition_at(9)])
   walk_to(edit parade, 7)
   hold(edit parade, swerve_up, 300ms)
   hold(edit parade, walk, 2s)
   expect answers(parade) == [:rejected, :undecided, :rejected]
+}
+
+fn parade_with_goose() -> Parade {
+  Parade([petition_at(7)], [Goose { at: 5 * meter, across: 0 }], 1)
+}
+
+test "walking into a goose stops the mayor dead, once, and so he nods" {
+  var parade = parade_with_goose()
+  while parade.geese_startled() == 0 { parade.tick(walk) }
+  expect parade.walker.speed == 0
+  walk_to(edit parade, 7)
+  expect answers(parade) == [:approved] and parade.geese_startled() == 1
+}
+
+test "dodging a goose makes him shake" {
+  var parade = parade_with_goose()
+  walk_to(edit parade, 3)
+  hold(edit parade, swerve_up, 400ms)
+  walk_to(edit parade, 7)
+  expect answers(parade) == [:rejected] and parade.geese_startled() == 0
+}
+
+test "the band waits for the first step, and then shoves a dawdler to the town hall" {
+  var parade = Parade([petition_at(7)], [Goose { at: 5 * meter, across: 0 }], 400)
+  hold(edit parade, stand, 10s)
+  expect parade.walker.distance == 0 and parade.band.shoves == 0
+  parade.tick(walk)
+  hold(edit parade, stand, 20s)
+  expect parade.is_over() and parade.band.shoves == 1 and parade.walker.speed == 0
 }

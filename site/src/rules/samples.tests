@@ -23,6 +23,9 @@ pub fn petition_at(meters: Int, merit: Merit = :good) -> Petition {
   Petition { proposal, at: meters * meter }
 }
 
+// It has no geese, and a band that's too slow to matter.
+pub fn quiet_parade(petitions: [Petition]) -> Parade { Parade(petitions, [], 1) }
+
 pub fn hold(edit parade: Parade, controls: Controls, time: Duration) {
   for _ in 0..time.ms() * ticks_per_second / 1000 { parade.tick(controls) }
 }

@@ -1,0 +1,19 @@
+// A goose in the road forces a choice between a swerve and a dead stop.
+import ./units { centimeter }
+import ./walker { Across, Walker }
+
+// These are measured from the middle of the figure to the middle of the goose.
+const reach_ahead = 70 * centimeter
+const reach_aside = 34 * centimeter
+
+// `startled_at` is the tick in which the mayor bumped into it.
+pub data Goose { at: Int, across: Across, startled_at: Int? = none }
+
+// Whether the walker would bump into it by going straight on.
+pub fn Goose.is_in_path_of(self, walker: Walker) -> Bool {
+  @startled_at is none and walker.distance <= @at and (walker.across - @across).abs() < reach_aside
+}
+
+pub fn Goose.is_touching(self, walker: Walker) -> Bool {
+  @is_in_path_of(walker) and @at - walker.distance <= reach_ahead
+}
