@@ -1,0 +1,92 @@
+// The carnival's three parades. A route is the same every time, but its proposals change.
+import ./band { Pace }
+import ./goose { Goose }
+import ./parade { Parade }
+import ./petition { Petition }
+import ./postbag { Postbag }
+import ./proposal { Merit }
+import ./units { centimeter, meter }
+import ./walker { Across }
+
+pub table Day | weekday: Str | morning_after: Str | title: Str      | band_pace: Pace {
+  market      | "Friday"     | "Saturday"         | "Market Day"    | 120
+  goose_fair  | "Saturday"   | "Sunday"           | "Goose Fair"    | 280
+  lanterns    | "Sunday"     | "Monday"           | "Lantern Night" | 440
+}
+
+pub fn Day.next(self) -> Day? { Day.all.get(Int(self) + 1) }
+
+table Lane | across: Across {
+  far      | -52 * centimeter
+  middle   | 0
+  near     | 52 * centimeter
+}
+
+// Each is placed in meters from the start.
+type Sight = petition(Int, Merit) | goose(Int, Lane)
+
+const market_route: List<Sight> = [
+  :petition(8, :good),
+  :petition(19, :bad),
+  :petition(29, :good),
+  :petition(38, :bad),
+  :petition(44, :bad),
+  :petition(50, :good),
+]
+
+const goose_fair_route: List<Sight> = [
+  :goose(6, :middle),
+  :petition(9, :good),
+  :goose(16, :middle),
+  :petition(18, :bad),
+  :petition(24, :good),
+  :petition(35, :thorny),
+  :goose(42, :far),
+  :goose(42, :near),
+  :petition(44, :bad),
+  :petition(48, :good),
+  :goose(54, :middle),
+  :petition(56, :good),
+  :petition(60, :bad),
+]
+
+const lanterns_route: List<Sight> = [
+  :petition(8, :bad),
+  :petition(12, :good),
+  :petition(16, :bad),
+  :petition(25, :thorny),
+  :goose(30, :far),
+  :goose(30, :near),
+  :petition(32, :bad),
+  :goose(35, :middle),
+  :petition(36, :bad),
+  :petition(41, :good),
+  :goose(46, :far),
+  :goose(46, :middle),
+  :petition(53, :thorny),
+  :petition(58, :good),
+  :petition(61, :bad),
+  :petition(64, :good),
+]
+
+fn Day.route(self) -> List<Sight> {
+  match self {
+    :market => market_route
+    :goose_fair => goose_fair_route
+    :lanterns => lanterns_route
+  }
+}
+
+pub fn Day.parade(self, edit postbag: Postbag) -> Parade {
+  var petitions = List<Petition>(), geese = List<Goose>()
+  for sight in @route() {
+    match sight {
+      :petition(meters, merit) => {
+        petitions.push(Petition { proposal: postbag.draw(merit), at: meters * meter })
+      }
+      :goose(meters, lane) => geese.push(Goose { at: meters * meter, across: lane.across })
+    }
+  }
+
+  Parade(petitions, geese, @band_pace)
+}
