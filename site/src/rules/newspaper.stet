@@ -1,0 +1,73 @@
+// The next morning's paper.
+import ./head { Answer, Head }
+import ./parade { Parade }
+import ./proposal { Outcome, Proposal, outcome_of }
+
+// `position` is the petition's place in the parade's list, and `head` is what it saw.
+pub data Story { key position: Int, proposal: Proposal, head: Head, answer: Answer }
+
+pub fn Story.headline(self) -> Str { @proposal.headline(@answer) }
+
+pub fn Story.outcome(self) -> Outcome { outcome_of(@proposal.merit, @answer) }
+
+pub data Newspaper { stories: List<Story>, geese_startled: Int, shoves: Int }
+
+// Bad news sells, so the blunders come first. There's no paper until the parade is over.
+pub fn print(parade: Parade) -> Newspaper? {
+  claim (result is none) == not parade.is_over()
+
+  // Every petition is listed exactly once.
+  claim if result is some(paper) {
+    every position in 0..parade.petitions.size {
+      paper.stories.count(story => story.position == position) == 1
+    }
+  }
+
+  // No story is made up, and none has an answer that its petition didn't get.
+  claim if result is some(paper) {
+    every story in paper.stories { is_true_of(story, parade) }
+  }
+
+  if not parade.is_over() { return none }
+  var stories = List<Story>()
+  for position, petition in parade.petitions {
+    head = try petition.heard
+    stories.push(Story { position, proposal: petition.proposal, head, answer: head.answer() })
+  }
+
+  stories.sort_by(story => story.outcome().points)
+  Newspaper { stories, geese_startled: parade.geese_startled(), shoves: parade.band.shoves }
+}
+
+spec fn is_true_of(story: Story, parade: Parade) -> Bool {
+  petition = parade.petitions.get(story.position) else return false
+  story.proposal == petition.proposal
+    and petition.heard == story.head
+    and story.answer == story.head.answer()
+}
+
+pub fn Newspaper.count(self, outcome: Outcome) -> Int {
+  @stories.count(story => story.outcome() == outcome)
+}
+
+// The mayor's approval in percent. It's rounded down, so only a faultless parade gets 100.
+pub fn Newspaper.approval(self) -> Int {
+  if @stories.is_empty() { return 100 }
+  @stories.sum(story => story.outcome().points) / @stories.size
+}
+
+pub table reputation(approval: Int) -> Str {
+  100     => "A statesman for the ages"
+  80..=99 => "A good head on his shoulders"
+  60..=79 => "Sound, if a little wobbly"
+  40..=59 => "Suspected of being hollow"
+  20..=39 => "A menace to the public"
+  else    => "To be pulped on Tuesday"
+}
+
+pub table stars(approval: Int) -> Int {
+  100     => 3
+  80..=99 => 2
+  60..=79 => 1
+  else    => 0
+}
