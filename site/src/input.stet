@@ -1,0 +1,37 @@
+// What the player is holding down.
+import ./rules/walker { Controls, Sidestep }
+
+pub type Move = walk | up | down
+
+// These are physical keys, so W, S and D are in the same place on every layout.
+table move_for(code: Str) -> Move? {
+  "ArrowRight" or "KeyD" => :walk
+  "ArrowUp" or "KeyW"    => :up
+  "ArrowDown" or "KeyS"  => :down
+  else                   => none
+}
+
+// Each move is kept under whatever holds it, since two keys may hold the same one.
+var held = Map<Text, Move>()
+
+pub live controls = Controls {
+  is_walking: is_held(:walk),
+  sidestep: sidestep_for(is_held(:up), is_held(:down)),
+}
+
+table sidestep_for(is_up: Bool, is_down: Bool) -> Sidestep {
+  true  | false => :up
+  false | true  => :down
+  _     | _     => :straight
+}
+
+pub fn is_held(move: Move) -> Bool { @held.any((_, other) => other == move) }
+
+pub fn press_key(event: KeyEvent) {
+  if event.ctrl or event.meta or event.alt { return }
+  move = move_for(event.code) else return
+  event.prevent_default()
+  @held[event.code] = move
+}
+
+pub fn release_key(event: KeyEvent) { _ = @held.swap_remove(event.code) }
