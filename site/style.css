@@ -1,4 +1,5 @@
 @import "stet/look";
+@import "./daylight.css";
 
 @palette { color: #c42f3f; gray: warm }
 
@@ -23,8 +24,16 @@ main {
 }
 
 .stage { position: relative; flex: 1; overflow: hidden; user-select: none }
-.scene { position: absolute; inset: 0; width: 100%; height: 100% }
+.scene { position: absolute; inset: 0; width: 100%; height: 100%; text-rendering: geometricPrecision }
 
 /* These are shared by all of the drawings. */
 .inked { stroke: var(--ink); stroke-width: 3; stroke-linecap: round; stroke-linejoin: round }
 .shadow { fill: rgb(43 27 46 / 0.25); stroke: none }
+.limb { fill: none; stroke-width: 8; stroke-linecap: round; stroke-linejoin: round }
+.features { fill: var(--ink); stroke: var(--ink); stroke-width: 2.4; stroke-linecap: round; stroke-linejoin: round }
+
+@media (prefers-reduced-motion: no-preference) {
+  .hopping { animation: hop 280ms ease-out infinite alternate }
+}
+
+@keyframes hop { to { transform: translateY(-9px) } }

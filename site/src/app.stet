@@ -4,6 +4,6 @@ import ./input
 
 view Page() {
   <main class="light" on.keydown={input.press_key(event)} on.keyup={input.release_key(event)}>
-    <div class="stage"><Scene parade={game.parade}/></div>
+    <div class="stage"><Scene parade={game.parade} day={:market}/></div>
   </main>
 }

@@ -12,3 +12,15 @@ test "the arrow keys sidestep as far as each curb" {
   wait(2s)
   expect tab.attribute(css(".mayor"), "transform") == "translate(190 670)"
 }
+
+test "the street slides by while the right arrow is held, and stops when it's let go" {
+  tab = open_tab("/")
+  tab.key_down("right")
+  wait(2s)
+  tab.key_up("right")
+  wait(500ms)
+  stopped_at = tab.attribute(css(".road"), "transform")
+  expect stopped_at != "translate(190.0 0)"
+  wait(1s)
+  expect tab.attribute(css(".road"), "transform") == stopped_at
+}

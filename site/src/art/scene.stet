@@ -1,18 +1,48 @@
 // The parade, as it's seen from across the street.
+import ../rules/day { Day }
 import ../rules/parade { Parade }
-import ./layout { mayor_x, road_y }
+import ../rules/units { in_centimeters }
+import ./buildings { Buildings }
+import ./layout { Layer, mayor_x, road_y }
 import ./mayor { Mayor }
+import ./sky { Sky }
+import ./street { Bunting, Road }
+import ./townsfolk { Crowd }
 
-pub view Scene(parade: Parade) {
+// How fast each layer slides by, where the road is 1.
+const hills_rate = 0.15
+const buildings_rate = 0.8
+const near_bunting_rate = 1.25
+
+pub view Scene(parade: Parade, day: Day) {
+  live walked = in_centimeters(parade.walker.distance)
+  live road = Layer { scroll: @walked }
+  live backdrop = Layer { scroll: @walked * buildings_rate }
+
   <svg
-    class="scene"
+    class="scene {day.name}"
     viewBox="0 0 {layout.width} {layout.height}"
     preserveAspectRatio="xMidYMax meet"
     role="img"
     aria-label="A giant papier-mache mayor in a street hung with bunting"
   >
+    <Sky layer={Layer { scroll: @walked * hills_rate }}/>
+    <Buildings
+      layer={@backdrop}
+      town_hall_x={in_centimeters(parade.length) * buildings_rate + 300.0}
+    />
+    <Bunting layer={@backdrop} y={262} has_lanterns={day == :lanterns}/>
+    <g class="road" transform={@road.transform()}>
+      <Road layer={@road}/>
+      <Crowd layer={@road}/>
+    </g>
     <g class="mayor" transform="translate({mayor_x} {road_y(parade.walker.across)})">
       <Mayor walker={parade.walker} head={parade.head}/>
     </g>
+    <Bunting
+      layer={Layer { scroll: @walked * near_bunting_rate }}
+      y={-12}
+      has_lanterns={day == :lanterns}
+    />
   </svg>
 }

@@ -1,0 +1,49 @@
+/* Market Day is in the morning, the Goose Fair at sunset, and Lantern Night after dark. */
+.scene {
+  --sky-top: #5db4e8;
+  --sky-bottom: #ddf3f7;
+  --sun: #fff3b8;
+  --star: transparent;
+  --cloud: #fff;
+  --hill: #a8d5a2;
+  --dusk: #fff;
+  --dusk-share: 0%;
+  --trim: #6b3f4a;
+  --window: #8fb4cc;
+  --window-frame: #fffaf0;
+  --sidewalk: #e9dcc4;
+  --road: #b9a594;
+  --cobble: #c4b19f;
+}
+
+.scene.goose_fair {
+  --sky-top: #c8709f;
+  --sky-bottom: #ffd98a;
+  --sun: #fff0c2;
+  --cloud: #ffdcc4;
+  --hill: #c99a7a;
+  --dusk: #ee8a55;
+  --dusk-share: 28%;
+  --window: #a9849c;
+  --window-frame: #ffe9cf;
+  --sidewalk: #ecc9a4;
+  --road: #b08c7e;
+  --cobble: #bc9887;
+}
+
+.scene.lanterns {
+  --sky-top: #120f33;
+  --sky-bottom: #4a3a80;
+  --sun: #f4f0dc;
+  --star: #fff6e0;
+  --cloud: #3f3775;
+  --hill: #2a2858;
+  --dusk: #241d55;
+  --dusk-share: 68%;
+  --trim: #0d0826;
+  --window: #f5c866;
+  --window-frame: #473a66;
+  --sidewalk: #7d6c92;
+  --road: #5d5078;
+  --cobble: #675a82;
+}
