@@ -12,6 +12,11 @@
   --font-sans: "Trebuchet MS", "Liberation Sans", system-ui, sans-serif;
 }
 
+/* Each answer has one color, wherever it shows. */
+.approved { --tone: #12805f }
+.rejected { --tone: #c92f43 }
+.undecided { --tone: #5a55c4 }
+
 body { background: var(--ink) }
 
 main {

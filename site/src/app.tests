@@ -24,3 +24,15 @@ test "the street slides by while the right arrow is held, and stops when it's le
   wait(1s)
   expect tab.attribute(css(".road"), "transform") == stopped_at
 }
+
+test "a placard is stamped as the mayor passes it" {
+  tab = open_tab("/")
+  expect tab.texts(css(".chalk text")) == ["Nod", "Shake", "Nod", "Shake", "Shake", "Nod"]
+  tab.key_down("right")
+  wait(4s)
+  tab.key_down("up")
+  wait(1s)
+  expect tab.count(css(".stamp")) == 0
+  wait(300ms)
+  expect tab.texts(css(".stamp")) == ["Rejected"] and tab.texts(css(".cry")) == ["Oh no!"]
+}

@@ -5,6 +5,7 @@ import ../rules/units { in_centimeters }
 import ./buildings { Buildings }
 import ./layout { Layer, mayor_x, road_y }
 import ./mayor { Mayor }
+import ./petitioner { Petitioner }
 import ./sky { Sky }
 import ./street { Bunting, Road }
 import ./townsfolk { Crowd }
@@ -35,6 +36,7 @@ pub view Scene(parade: Parade, day: Day) {
     <g class="road" transform={@road.transform()}>
       <Road layer={@road}/>
       <Crowd layer={@road}/>
+      for position, petition in parade.petitions key position { <Petitioner petition={petition}/> }
     </g>
     <g class="mayor" transform="translate({mayor_x} {road_y(parade.walker.across)})">
       <Mayor walker={parade.walker} head={parade.head}/>

@@ -1,0 +1,62 @@
+// A townsperson with a placard, and the line on the road where the mayor's answer is taken.
+import ../rules/head { Answer }
+import ../rules/petition { Petition }
+import ../rules/proposal { Proposal, outcome_of }
+import ../rules/units { in_centimeters }
+import ../wording
+import ./townsfolk { Mood, Person }
+
+const placard_columns = 17
+
+table mood_after(answer: Answer?) -> Mood {
+  none             => :hopeful
+  some(:approved)  => :delighted
+  some(:rejected)  => :crushed
+  some(:undecided) => :puzzled
+}
+
+pub view Petitioner(petition: Petition) {
+  live answer = petition.answer()
+  live merit = petition.proposal.merit
+
+  <g class="petitioner" transform="translate({in_centimeters(petition.at)} 0)">
+    <g class="chalk {@merit.wise_answer.name}" class.crossed={@answer is not none}>
+      <rect x="-8" y="526" width="16" height="160" rx="6"/>
+      <text x="-22" y="676">{wording.gesture(@merit.wise_answer)}</text>
+    </g>
+    <ellipse cx="-26" cy="514" rx="34" ry="6" class="shadow"/>
+    <rect x="-4" y="180" width="8" height="296" rx="4" fill="#c98f52" class="inked"/>
+    <g transform="translate(-30 510) scale(1.2)" class="inked outlined">
+      <Person seed={petition.proposal.plea.bytes.sum(byte => Int(byte))} mood={mood_after(@answer)}>
+        <path d="M 13 -56 l 12 -8 M -12 -54 q 8 20 37 14" class="limb" stroke="currentColor"/>
+      </Person>
+    </g>
+    <g transform="translate(0 122) rotate(-2)">
+      <Placard proposal={petition.proposal}/>
+      if @answer is some(given) { <Stamp answer={given}/> }
+    </g>
+    if @answer is some(given) {
+      outcome = outcome_of(@merit, given)
+      <text x="260" y="400" class="cry {outcome.name}">{wording.exclamation(outcome)}</text>
+    }
+  </g>
+}
+
+view Placard(proposal: Proposal) {
+  live lines = wording.wrap(proposal.plea, placard_columns)
+
+  <g class="placard {proposal.merit.wise_answer.name}">
+    <rect x="-140" y="-60" width="280" height="120" rx="10" class="frame inked"/>
+    <rect x="-131" y="-51" width="262" height="102" rx="4" fill="#fffaf0"/>
+    for row, line in @lines key row { <text y={row * 30 - @lines.size * 15 + 24}>{line}</text> }
+  </g>
+}
+
+view Stamp(answer: Answer) {
+  <g transform="translate(-16 4) rotate(-9)">
+    <g class="stamp {answer.name}">
+      <rect x="-108" y="-27" width="216" height="54" rx="6"/>
+      <text y="11">{wording.ruling(answer)}</text>
+    </g>
+  </g>
+}

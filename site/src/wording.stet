@@ -1,0 +1,37 @@
+// What the page calls things.
+import ./rules/head { Answer }
+import ./rules/proposal { Outcome }
+
+pub table ruling(answer: Answer) -> Str {
+  :approved  => "Approved"
+  :rejected  => "Rejected"
+  :undecided => "Undecided"
+}
+
+pub table gesture(answer: Answer) -> Str {
+  :approved  => "Nod"
+  :rejected  => "Shake"
+  :undecided => "Keep still"
+}
+
+pub table exclamation(outcome: Outcome) -> Str {
+  :wise    => "Hooray!"
+  :dither  => "Well…?"
+  :blunder => "Oh no!"
+}
+
+// Breaks text between words, into lines of at most `width` characters.
+pub fn wrap(text: Str, width: Int) -> List<Text> {
+  var lines = List<Text>()
+  for word in text.split(' ') {
+    if lines.last() is some(line) and line.char_count() + word.char_count() < width {
+      lines[lines.size - 1].add(" {word}")
+    } else {
+      lines.push(word)
+    }
+  }
+
+  lines
+}
+
+expect wrap("Mend the old bridge", 8) == ["Mend the", "old", "bridge"]
