@@ -34,6 +34,7 @@ main {
 /* These are shared by all of the drawings. */
 .inked { stroke: var(--ink); stroke-width: 3; stroke-linecap: round; stroke-linejoin: round }
 .shadow { fill: rgb(43 27 46 / 0.25); stroke: none }
+.honk { fill: white; stroke: var(--ink); stroke-width: 7; stroke-linejoin: round; paint-order: stroke; font: italic bold 28px var(--font-sans) }
 .limb { fill: none; stroke-width: 8; stroke-linecap: round; stroke-linejoin: round }
 .features { fill: var(--ink); stroke: var(--ink); stroke-width: 2.4; stroke-linecap: round; stroke-linejoin: round }
 

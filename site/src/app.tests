@@ -36,3 +36,14 @@ test "a placard is stamped as the mayor passes it" {
   wait(300ms)
   expect tab.texts(css(".stamp")) == ["Rejected"] and tab.texts(css(".cry")) == ["Oh no!"]
 }
+
+test "the band catches up with a mayor who stands about" {
+  tab = open_tab("/")
+  tab.key_down("right")
+  wait(1s)
+  tab.key_up("right")
+  wait(7s)
+  expect not tab.is_visible("MOVE IT!")
+  wait(1s)
+  expect tab.is_visible("MOVE IT!")
+}

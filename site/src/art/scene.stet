@@ -3,8 +3,10 @@ import ../rules/day { Day }
 import ../rules/parade { Parade }
 import ../rules/units { in_centimeters }
 import ./buildings { Buildings }
+import ./geese { Geese }
 import ./layout { Layer, mayor_x, road_y }
 import ./mayor { Mayor }
+import ./musicians { Musicians }
 import ./petitioner { Petitioner }
 import ./sky { Sky }
 import ./street { Bunting, Road }
@@ -38,9 +40,12 @@ pub view Scene(parade: Parade, day: Day) {
       <Crowd layer={@road}/>
       for position, petition in parade.petitions key position { <Petitioner petition={petition}/> }
     </g>
+    <Musicians band={parade.band} is_marching={parade.is_under_way()}/>
+    <g transform={@road.transform()}><Geese parade={parade} is_near_side={false}/></g>
     <g class="mayor" transform="translate({mayor_x} {road_y(parade.walker.across)})">
       <Mayor walker={parade.walker} head={parade.head}/>
     </g>
+    <g transform={@road.transform()}><Geese parade={parade} is_near_side={true}/></g>
     <Bunting
       layer={Layer { scroll: @walked * near_bunting_rate }}
       y={-12}
