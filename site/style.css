@@ -8,6 +8,7 @@
   --cream: #fff6e0;
   --gold: #f6b93b;
   --radius: 12px;
+  --font-size: 1rem;
   --font-heading: Georgia, "Liberation Serif", "Times New Roman", serif;
   --font-sans: "Trebuchet MS", "Liberation Sans", system-ui, sans-serif;
 }
@@ -16,6 +17,8 @@
 .approved { --tone: #12805f }
 .rejected { --tone: #c92f43 }
 .undecided { --tone: #5a55c4 }
+
+.tag { padding: 0.1em 0.55em; border-radius: 5px; background: var(--tone); color: white; white-space: nowrap }
 
 body { background: var(--ink) }
 

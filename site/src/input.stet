@@ -11,8 +11,10 @@ table move_for(code: Str) -> Move? {
   else                   => none
 }
 
-// Each move is kept under whatever holds it, since two keys may hold the same one.
-var held = Map<Text, Move>()
+type Holder = keyboard(code: Text) | pointer(id: Int)
+
+// Each move is kept under whatever holds it, since two keys or fingers may hold the same one.
+var held = Map<Holder, Move>()
 
 pub live controls = Controls {
   is_walking: is_held(:walk),
@@ -31,7 +33,11 @@ pub fn press_key(event: KeyEvent) {
   if event.ctrl or event.meta or event.alt { return }
   move = move_for(event.code) else return
   event.prevent_default()
-  @held[event.code] = move
+  @held[:keyboard(event.code)] = move
 }
 
-pub fn release_key(event: KeyEvent) { _ = @held.swap_remove(event.code) }
+pub fn release_key(event: KeyEvent) { _ = @held.swap_remove(:keyboard(event.code)) }
+
+pub fn press_button(event: PointerEvent, move: Move) { @held[:pointer(event.id)] = move }
+
+pub fn release_button(event: PointerEvent) { _ = @held.swap_remove(:pointer(event.id)) }

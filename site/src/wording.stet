@@ -1,6 +1,6 @@
 // What the page calls things.
 import ./rules/head { Answer }
-import ./rules/proposal { Outcome }
+import ./rules/proposal { Merit, Outcome }
 
 pub table ruling(answer: Answer) -> Str {
   :approved  => "Approved"
@@ -12,6 +12,18 @@ pub table gesture(answer: Answer) -> Str {
   :approved  => "Nod"
   :rejected  => "Shake"
   :undecided => "Keep still"
+}
+
+pub table motion(answer: Answer) -> Str {
+  :approved  => "nodding"
+  :rejected  => "shaking"
+  :undecided => "nearly still"
+}
+
+pub table advice(merit: Merit) -> Str {
+  :good   => "A good idea. Stop short before the line, then walk on."
+  :bad    => "A bad idea. Sidestep just before the line."
+  :thorny => "A trap! Let his head settle before the line."
 }
 
 pub table exclamation(outcome: Outcome) -> Str {

@@ -45,6 +45,10 @@ pub fn Parade.is_over(self) -> Bool { @walker.distance >= @length }
 // The band waits for the mayor's first step, and halts at the town hall.
 pub fn Parade.is_under_way(self) -> Bool { @walker.distance > 0 and not @is_over() }
 
+pub fn Parade.next_petition(self) -> Petition? {
+  @petitions.filter(petition => petition.heard is none).min_by(petition => petition.at)
+}
+
 pub fn Parade.geese_startled(self) -> Int { @geese.count(goose => goose.startled_at is not none) }
 
 pub fn Parade.tick(edit self, controls: Controls) {

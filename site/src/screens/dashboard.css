@@ -1,0 +1,58 @@
+.dashboard {
+  display: grid;
+  grid-template-columns: minmax(10rem, 20rem) minmax(16rem, 36rem) minmax(13rem, 18rem);
+  justify-content: center;
+  gap: 0.6rem 1.5rem;
+  padding: 0.75rem 1rem;
+  color: var(--cream);
+  user-select: none;
+  -webkit-user-select: none;
+}
+
+p { margin: 0 }
+
+.gauges { display: grid; align-content: center; gap: 0.4rem; white-space: nowrap }
+.gauge { display: grid; grid-template-columns: 2.9em 1fr 2.6em; align-items: center; gap: 0.4rem }
+.track { position: relative; height: 1.3em; overflow: hidden; border-radius: 6px; background: #46324a }
+.level, .still-zone { position: absolute; inset: 0 auto 0 0 }
+.level { background: oklch(from var(--tone) 0.7 0.17 h) }
+.still-zone { border-right: 2px dashed var(--cream); background: rgb(90 85 196 / 0.45) }
+.reading { text-align: right; font-variant-numeric: tabular-nums }
+
+.note { position: relative; height: 6.3rem; padding: 0.55rem 1rem; border-radius: var(--radius); background: var(--cream); color: var(--ink) }
+.distance { position: absolute; right: 1rem; font-weight: bold }
+.asker { color: #6d5a62; font-size: 0.9em }
+.plea { margin-bottom: 0.2rem; font: bold 1.65em / 1.25 var(--font-heading); white-space: nowrap }
+
+.feet { display: grid; grid-template: 1fr 1fr / 1fr 1fr; gap: 0.5rem }
+
+.foot {
+  height: auto;
+  min-height: 0;
+  padding: 0 0.4rem;
+  border: 0;
+  background: #5a4260;
+  box-shadow: 0 4px 0 #170d19;
+  color: var(--cream);
+  font-weight: bold;
+  touch-action: none;
+  transition: none;
+}
+
+.foot.walk { grid-area: 1 / 2 / 3; flex-direction: column; background: var(--gold); color: var(--ink) }
+.foot.held { translate: 0 4px; box-shadow: none; background: var(--cream); color: var(--ink) }
+
+@media (max-width: 1100px) {
+  .dashboard { grid-template-columns: 1fr 2fr 13rem; column-gap: 0.75rem; font-size: 0.8rem }
+  .plea { font-size: 1.4em }
+}
+
+@media (max-height: 480px) {
+  .dashboard { padding-block: 0.35rem 0.5rem; line-height: 1.25 }
+  .note { height: 5.2rem; padding-block: 0.3rem }
+}
+
+@media (max-width: 760px) and (orientation: portrait) {
+  .dashboard { grid-template-columns: minmax(0, 1fr); font-size: 0.85rem }
+  .feet { height: 6.5rem }
+}

@@ -1,0 +1,59 @@
+import test_tabs { BrowserTab, css, open_tab, wait }
+
+with test_tabs
+
+fn readings(tab: BrowserTab) -> List<Int> {
+  tab.texts(css(".reading")).filter_map(text => text.replace("%", "").to_int())
+}
+
+test "the gauges follow a stop as it dies away" {
+  tab = open_tab("/")
+  expect readings(tab) == [0, 0] and tab.texts(css(".gauges .tag")) == ["nearly still"]
+  tab.key_down("right")
+  wait(12s)
+  tab.key_up("right")
+
+  // Losing a speed of 720 at a leverage of 800 is 58% of a swing, less a little while braking.
+  wait(300ms)
+  expect readings(tab) == [52, 0] and tab.texts(css(".gauges .tag")) == ["nodding"]
+  expect (tab.attribute(css(".approved .level"), "style") else "").contains("52%")
+  wait(3s)
+  expect readings(tab) == [26, 0] and tab.texts(css(".gauges .tag")) == ["nodding"]
+  tab.key_down("down")
+  wait(1s)
+  expect tab.texts(css(".gauges .tag")) == ["shaking"]
+}
+
+test "the clerk's note is about the next placard" {
+  tab = open_tab("/")
+  placards = tab.texts(css(".placard")).map(text => text.replace(" ", ""))
+  expect tab.texts(css(".plea"))[0].replace(" ", "") == placards[0]
+  expect tab.texts(css(".distance")) == ["8 m"] and tab.texts(css(".advice .tag")) == ["Nod"]
+
+  // He covers 9.5 meters in this time, and the second petition is at 19.
+  tab.key_down("right")
+  wait(6s)
+  expect tab.texts(css(".plea"))[0].replace(" ", "") == placards[1]
+  expect tab.texts(css(".distance")) == ["10 m"] and tab.texts(css(".advice .tag")) == ["Shake"]
+}
+
+test "a button walks while it's held, and lets go even if the pointer has slid off it" {
+  tab = open_tab("/")
+  tab.hover("Hold to walk")
+  tab.pointer_down()
+  wait(2s)
+  tab.hover(css(".note"))
+  tab.pointer_up()
+  wait(2s)
+  expect tab.texts(css(".distance")) == ["6 m"] and tab.count(css(".held")) == 0
+}
+
+test "letting go of one of two keys for the same move keeps him walking" {
+  tab = open_tab("/")
+  tab.key_down("right")
+  tab.key_down("d")
+  tab.key_up("right")
+  expect tab.texts(css(".held")) == ["Hold to walk"]
+  tab.key_up("d")
+  expect tab.count(css(".held")) == 0
+}
