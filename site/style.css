@@ -31,8 +31,35 @@ main {
   outline: none;
 }
 
-.stage { position: relative; flex: 1; overflow: hidden; user-select: none }
-.scene { position: absolute; inset: 0; width: 100%; height: 100%; text-rendering: geometricPrecision }
+.lobby { position: relative; display: flex; flex: 1; flex-direction: column; min-height: 0 }
+.stage { position: relative; flex: 1; overflow: hidden; container-type: size; user-select: none }
+
+/* The street is only drawn so wide and so tall. */
+.scene {
+  position: absolute;
+  inset: 0;
+  width: min(100%, 300cqh);
+  height: min(100%, 250cqw);
+  margin: auto;
+  text-rendering: geometricPrecision;
+}
+
+kbd { padding: 0 0.35em; border: 2px solid var(--ink); border-bottom-width: 4px; background: white; color: var(--ink); font: inherit; font-weight: bold }
+
+.prompt {
+  position: absolute;
+  top: 48%;
+  left: 52%;
+  margin: 0;
+  padding: 0.7em 1em;
+  border: 3px solid var(--ink);
+  border-radius: var(--radius);
+  background: var(--gold);
+  font: bold clamp(0.85rem, 2.4vw, 1.7rem) var(--font-sans);
+  text-align: center;
+}
+
+.prompt small { display: block; margin-top: 0.3em; color: inherit; font-size: 0.8em; font-weight: normal }
 
 /* These are shared by all of the drawings. */
 .inked { stroke: var(--ink); stroke-width: 3; stroke-linecap: round; stroke-linejoin: round }

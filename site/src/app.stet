@@ -1,11 +1,52 @@
+// A game in which the player walks a papier-mache mayor, whose springy head makes the laws.
+import widgets/shortcuts { Command }
 import ./art/scene { Scene }
 import ./game
 import ./input
 import ./screens/dashboard { Dashboard }
+import ./screens/poster { Poster }
+import ./screens/top_bar { PauseDialog, TopBar }
+
+type Shortcut = pause | restart
+
+const commands: List<Command<Shortcut>> = [
+  Command { id: :pause, label: "Pause", keys: "p" },
+  Command { id: :pause, label: "Pause", keys: "escape" },
+  Command { id: :restart, label: "Start over", keys: "r" },
+]
+
+var listener = shortcuts.Listener()
+
+fn press_key(event: KeyEvent) {
+  if game.phase is not :marching { return }
+  match @listener.press(event, commands) {
+    some(:pause) => game.pause()
+    some(:restart) => game.start(game.day)
+    none => input.press_key(event)
+  }
+}
 
 view Page() {
-  <main class="light" on.keydown={input.press_key(event)} on.keyup={input.release_key(event)}>
-    <div class="stage"><Scene parade={game.parade} day={:market}/></div>
-    <Dashboard parade={game.parade}/>
+  <main class="light" on.keydown={press_key(event)} on.keyup={input.release_key(event)}>
+    match game.phase {
+      :choosing => <div class="lobby"><Stage/><Poster/></div>
+      :marching | :paused => <Street/>
+    }
   </main>
+}
+
+view Street() {
+  <TopBar/>
+  <Stage/>
+  <Dashboard parade={game.parade}/>
+  if game.phase is :paused { <PauseDialog/> }
+}
+
+view Stage() {
+  <div class="stage">
+    <Scene parade={game.parade} day={game.day}/>
+    if game.phase is :marching and game.parade.walker.distance == 0 {
+      <p class="prompt">"Hold " <kbd>"→"</kbd> " to set off" <small>"Let go to stop"</small></p>
+    }
+  </div>
 }

@@ -1,9 +1,10 @@
 import test_tabs { css, open_tab, wait }
+import ./playing { choose, start }
 
 with test_tabs
 
 test "the arrow keys sidestep as far as each curb" {
-  tab = open_tab("/")
+  tab = start("Market Day")
   tab.key_down("up")
   wait(1s)
   expect tab.attribute(css(".mayor"), "transform") == "translate(190 538)"
@@ -14,7 +15,7 @@ test "the arrow keys sidestep as far as each curb" {
 }
 
 test "the street slides by while the right arrow is held, and stops when it's let go" {
-  tab = open_tab("/")
+  tab = start("Market Day")
   tab.key_down("right")
   wait(2s)
   tab.key_up("right")
@@ -26,7 +27,7 @@ test "the street slides by while the right arrow is held, and stops when it's le
 }
 
 test "a placard is stamped as the mayor passes it" {
-  tab = open_tab("/")
+  tab = start("Market Day")
   expect tab.texts(css(".chalk text")) == ["Nod", "Shake", "Nod", "Shake", "Shake", "Nod"]
   tab.key_down("right")
   wait(4s)
@@ -38,7 +39,7 @@ test "a placard is stamped as the mayor passes it" {
 }
 
 test "the band catches up with a mayor who stands about" {
-  tab = open_tab("/")
+  tab = start("Market Day")
   tab.key_down("right")
   wait(1s)
   tab.key_up("right")
@@ -46,4 +47,65 @@ test "the band catches up with a mayor who stands about" {
   expect not tab.is_visible("MOVE IT!")
   wait(1s)
   expect tab.is_visible("MOVE IT!")
+}
+
+test "a goose warns of a bump only while it's in the way, and flies off when it's hit" {
+  tab = start("Goose Fair")
+  tab.key_down("right")
+  wait(1500ms)
+  expect tab.count(css(".goose-alarm")) == 1
+  tab.key_down("up")
+  wait(500ms)
+  expect tab.count(css(".goose-alarm")) == 0
+  tab.key_up("up")
+  tab.key_down("down")
+  wait(500ms)
+  tab.key_up("down")
+  wait(1500ms)
+  expect tab.is_visible("HONK!") and tab.count(css(".goose-alarm")) == 0
+}
+
+test "Enter starts the first parade, and the rehearsal leaves no wobble in it" {
+  tab = open_tab("/")
+  wait(3s)
+  expect tab.attribute(css(".neck"), "transform") != "rotate(0.0)"
+  tab.press("enter")
+  wait(1s)
+  expect tab.texts(css("h1")) == ["Market Day"] and tab.is_visible("Let go to stop")
+  expect tab.attribute(css(".neck"), "transform") == "rotate(0.0)"
+}
+
+test "a pause freezes the parade, and forgets the keys that were held" {
+  tab = start("Market Day")
+  tab.key_down("right")
+  tab.key_down("up")
+  wait(2s)
+  tab.press(each("p", "escape"))
+  before = (tab.attribute(css(".road"), "transform"), tab.attribute(css(".nose"), "transform"))
+  wait(20s)
+  tab.click("March on")
+  after = (tab.attribute(css(".road"), "transform"), tab.attribute(css(".nose"), "transform"))
+  expect after == before and tab.count(css(".held")) == 0
+}
+
+test "leaving the tab pauses the parade" {
+  tab = start("Market Day")
+  tab.hide()
+  tab.show()
+  expect tab.is_visible("March on")
+}
+
+test "starting over wipes the decisions, and so does changing to another day" {
+  tab = start("Market Day")
+  tab.key_down("right")
+  wait(6s)
+  expect tab.texts(css(".progress li")) == ["?", "2", "3", "4", "5", "6"]
+  tab.press("r")
+  expect tab.texts(css(".progress li")) == ["1", "2", "3", "4", "5", "6"]
+  wait(6s)
+  expect tab.count(css(".stamp")) == 1
+  tab.click("Pause")
+  tab.click("All parades")
+  choose(tab, "Lantern Night")
+  expect tab.count(css(".progress li")) == 11 and tab.count(css(".stamp")) == 0
 }

@@ -4,20 +4,63 @@ import ./rules/day { Day }
 import ./rules/parade { Parade }
 import ./rules/postbag { Postbag }
 import ./rules/units { ticks_per_second }
+import ./rules/walker { Controls }
 
 const tick_ms = 1000.0 / F64(ticks_per_second)
 
 // After a stall, the parade carries on from where it was and doesn't leap ahead.
 const longest_frame_ms = 100.0
 
-pub var parade = first_parade()
+pub type Phase = choosing | marching | paused
 
-fn first_parade() -> Parade {
-  var postbag = Postbag(Random.below(1_000_000))
-  Day.market.parade(edit postbag)
+pub var phase = Phase.choosing
+pub var day = Day.market
+pub var parade = rehearsal()
+
+var postbag = Postbag(Random.below(1_000_000))
+
+pub fn start(chosen: Day) {
+  @day = chosen
+  @parade = chosen.parade(edit @postbag)
+  @phase = :marching
 }
 
+pub fn pause() {
+  // A key that's let go in another window is never reported.
+  input.release_all()
+  if @phase is :marching { @phase = :paused }
+}
+
+pub fn resume() { @phase = :marching }
+
+pub fn go_to_poster() {
+  @parade = rehearsal()
+  @phase = :choosing
+}
+
+// Beside the poster, the mayor shows what he can do in a street with no petitions.
+fn rehearsal() -> Parade { Parade([], [], Day.market.band_pace) }
+
+table rehearsed_move(half_second: Int) -> Controls {
+  4..=7 => Controls {}
+  15    => Controls { is_walking: true, sidestep: :up }
+  16    => Controls { is_walking: true, sidestep: :down }
+  else  => Controls { is_walking: true }
+}
+
+fn controls() -> Controls {
+  if @phase is :choosing {
+    return rehearsed_move(@parade.ticks * 2 / ticks_per_second % 28)
+  }
+
+  input.controls
+}
+
+var wants_less_motion = Window.matches_media("(prefers-reduced-motion: reduce)")
+
 task march {
+  run while @phase is :marching or (@phase is :choosing and not @wants_less_motion)
+
   var last_frame = await Window.next_frame()
   var owed_ms = 0.0
   loop {
@@ -25,8 +68,15 @@ task march {
     owed_ms += min(now - last_frame, longest_frame_ms)
     last_frame = now
     while owed_ms >= tick_ms {
-      @parade.tick(input.controls)
+      @parade.tick(controls())
       owed_ms -= tick_ms
     }
+  }
+}
+
+task pause_when_left {
+  loop {
+    await Window.wait_for(["blur"])
+    pause()
   }
 }

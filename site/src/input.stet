@@ -41,3 +41,5 @@ pub fn release_key(event: KeyEvent) { _ = @held.swap_remove(:keyboard(event.code
 pub fn press_button(event: PointerEvent, move: Move) { @held[:pointer(event.id)] = move }
 
 pub fn release_button(event: PointerEvent) { _ = @held.swap_remove(:pointer(event.id)) }
+
+pub fn release_all() { @held = Map() }

@@ -40,7 +40,7 @@ pub view Scene(parade: Parade, day: Day) {
       <Crowd layer={@road}/>
       for position, petition in parade.petitions key position { <Petitioner petition={petition}/> }
     </g>
-    <Musicians band={parade.band} is_marching={parade.is_under_way()}/>
+    <Musicians band={parade.band} is_marching={parade.is_under_way() or parade.walker.speed > 0}/>
     <g transform={@road.transform()}><Geese parade={parade} is_near_side={false}/></g>
     <g class="mayor" transform="translate({mayor_x} {road_y(parade.walker.across)})">
       <Mayor walker={parade.walker} head={parade.head}/>

@@ -62,3 +62,12 @@ test "stepping straight back widens a shake, and stepping back half a beat later
   expect shake_after_two_sidesteps(100ms) > 90
   expect shake_after_two_sidesteps(500ms) < 20
 }
+
+// The pause dialog gives this as a tip.
+test "braking as the head tips forward widens a nod, and braking as it tips back calms one" {
+  momentum = each(500_000, -500_000)
+  var figure = Figure { walker: Walker { speed: top_speed } }
+  figure.head.nod.momentum = momentum
+  figure.hold(stand, 200ms)
+  expect if momentum > 0 { figure.head.nod.percent() > 90 } else { figure.head.nod.percent() < 30 }
+}

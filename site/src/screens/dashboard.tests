@@ -1,4 +1,5 @@
 import test_tabs { BrowserTab, css, open_tab, wait }
+import ../playing { start }
 
 with test_tabs
 
@@ -7,7 +8,7 @@ fn readings(tab: BrowserTab) -> List<Int> {
 }
 
 test "the gauges follow a stop as it dies away" {
-  tab = open_tab("/")
+  tab = start("Market Day")
   expect readings(tab) == [0, 0] and tab.texts(css(".gauges .tag")) == ["nearly still"]
   tab.key_down("right")
   wait(12s)
@@ -25,7 +26,7 @@ test "the gauges follow a stop as it dies away" {
 }
 
 test "the clerk's note is about the next placard" {
-  tab = open_tab("/")
+  tab = start("Market Day")
   placards = tab.texts(css(".placard")).map(text => text.replace(" ", ""))
   expect tab.texts(css(".plea"))[0].replace(" ", "") == placards[0]
   expect tab.texts(css(".distance")) == ["8 m"] and tab.texts(css(".advice .tag")) == ["Nod"]
@@ -38,7 +39,7 @@ test "the clerk's note is about the next placard" {
 }
 
 test "a button walks while it's held, and lets go even if the pointer has slid off it" {
-  tab = open_tab("/")
+  tab = start("Market Day")
   tab.hover("Hold to walk")
   tab.pointer_down()
   wait(2s)
@@ -49,7 +50,7 @@ test "a button walks while it's held, and lets go even if the pointer has slid o
 }
 
 test "letting go of one of two keys for the same move keeps him walking" {
-  tab = open_tab("/")
+  tab = start("Market Day")
   tab.key_down("right")
   tab.key_down("d")
   tab.key_up("right")

@@ -1,0 +1,46 @@
+// The first screen, which explains the game and offers the three parades.
+import ../game
+import ../rules/day { Day }
+
+table teaser(day: Day) -> Str {
+  :market     => "Start here, with a gentle stroll."
+  :goose_fair => "Geese in the road, and a trap."
+  :lanterns   => "A packed route and a quick band."
+}
+
+pub view Poster() {
+  <section class="poster">
+    <header>
+      <p class="presents">"The Little Wobbling Carnival presents"</p>
+      <h1>"The Mayor " <span>"Nods Along"</span></h1>
+    </header>
+    <p class="pitch">
+      "You are the legs inside a papier-mache mayor. Whatever his head is doing as he passes a petition becomes law."
+    </p>
+    <ul class="lessons">
+      <li>
+        <strong class="tag approved">"Nod"</strong>
+        <span>"Hold " <kbd>"→"</kbd> " to walk, and let go to stop short."</span>
+      </li>
+      <li>
+        <strong class="tag rejected">"Shake"</strong>
+        <span>"Sidestep with " <kbd>"↑"</kbd> " or " <kbd>"↓"</kbd> "."</span>
+      </li>
+      <li>
+        <strong class="tag undecided">"Keep still"</strong>
+        <span>"Go smoothly. He wobbles for ages."</span>
+      </li>
+    </ul>
+    <div class="days">
+      for day in Day.all { <Ticket day={day}/> }
+    </div>
+  </section>
+}
+
+view Ticket(day: Day) {
+  <button class="plain ticket {day.name}" autofocus={day == game.day} on.click={game.start(day)}>
+    <span class="weekday">{day.weekday}</span>
+    <strong>{day.title}</strong>
+    <span class="teaser">{teaser(day)}</span>
+  </button>
+}

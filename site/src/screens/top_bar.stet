@@ -1,0 +1,48 @@
+// The strip above the street, which shows how the parade is going, and can pause it.
+import icons { Icon }
+import widgets/dialog { Dialog }
+import ../game
+import ../rules/proposal { Outcome, outcome_of }
+
+pub view TopBar() {
+  <header class="top-bar">
+    <h1>{game.day.title}</h1>
+    <ol class="progress" aria-label="Petitions">
+      for position, petition in game.parade.petitions key position {
+        if petition.answer() is some(answer) {
+          outcome = outcome_of(petition.proposal.merit, answer)
+          <li class="heard {outcome.name}" aria-label={outcome.name}>{mark(outcome)}</li>
+        } else {
+          <li>{position + 1}</li>
+        }
+      }
+    </ol>
+    <div class="tools">
+      <button class="icon" aria-label="Pause" title="Pause (P)" on.click={game.pause()}>
+        <Icon name={icons.pause}/>
+      </button>
+    </div>
+  </header>
+}
+
+table mark(outcome: Outcome) -> Str {
+  :wise    => "✓"
+  :dither  => "?"
+  :blunder => "✗"
+}
+
+pub view PauseDialog() {
+  <Dialog aria-label="Paused" on.close={game.resume()}>
+    <div class="stack">
+      <h2>"The band is catching its breath"</h2>
+      <p>
+        "A tip from the last person in the costume: it’s like pushing a swing. Brake as his head tips forward and the nod grows. Brake as it tips back, and the nod dies down."
+      </p>
+      <div class="row">
+        <button class="primary" autofocus on.click={game.resume()}>"March on"</button>
+        <button on.click={game.start(game.day)}>"Start over"</button>
+        <button on.click={game.go_to_poster()}>"All parades"</button>
+      </div>
+    </div>
+  </Dialog>
+}
