@@ -1,9 +1,11 @@
 // A game in which the player walks a papier-mache mayor, whose springy head makes the laws.
 import widgets/shortcuts { Command }
+import ./art/confetti { Confetti }
 import ./art/scene { Scene }
 import ./game
 import ./input
 import ./screens/dashboard { Dashboard }
+import ./screens/front_page { MorningAfter }
 import ./screens/poster { Poster }
 import ./screens/top_bar { PauseDialog, TopBar }
 
@@ -31,6 +33,7 @@ view Page() {
     match game.phase {
       :choosing => <div class="lobby"><Stage/><Poster/></div>
       :marching | :paused => <Street/>
+      :reading(paper) => <MorningAfter paper={paper}/>
     }
   </main>
 }
@@ -45,6 +48,7 @@ view Street() {
 view Stage() {
   <div class="stage">
     <Scene parade={game.parade} day={game.day}/>
+    if game.is_at_town_hall { <Confetti/> }
     if game.phase is :marching and game.parade.walker.distance == 0 {
       <p class="prompt">"Hold " <kbd>"→"</kbd> " to set off" <small>"Let go to stop"</small></p>
     }

@@ -1,6 +1,7 @@
 // The state of the game, and the loop that moves it on.
 import ./input
 import ./rules/day { Day }
+import ./rules/newspaper { Newspaper }
 import ./rules/parade { Parade }
 import ./rules/postbag { Postbag }
 import ./rules/units { ticks_per_second }
@@ -11,7 +12,10 @@ const tick_ms = 1000.0 / F64(ticks_per_second)
 // After a stall, the parade carries on from where it was and doesn't leap ahead.
 const longest_frame_ms = 100.0
 
-pub type Phase = choosing | marching | paused
+// The mayor stops at the town hall, and so takes a bow.
+const curtain_call = 2500ms
+
+pub type Phase = choosing | marching | paused | reading(Newspaper)
 
 pub var phase = Phase.choosing
 pub var day = Day.market
@@ -53,7 +57,7 @@ fn controls() -> Controls {
     return rehearsed_move(@parade.ticks * 2 / ticks_per_second % 28)
   }
 
-  input.controls
+  if @parade.is_over() { Controls {} } else { input.controls }
 }
 
 var wants_less_motion = Window.matches_media("(prefers-reduced-motion: reduce)")
@@ -72,6 +76,19 @@ task march {
       owed_ms -= tick_ms
     }
   }
+}
+
+pub live is_at_town_hall = @phase is :marching and @parade.is_over()
+
+task go_to_press {
+  run while @is_at_town_hall
+
+  await sleep(curtain_call)
+  paper = newspaper.print(@parade) else return
+
+  // The buttons are about to go, and can't then report a finger that's lifted.
+  input.release_all()
+  @phase = :reading(paper)
 }
 
 task pause_when_left {

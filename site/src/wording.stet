@@ -32,6 +32,12 @@ pub table exclamation(outcome: Outcome) -> Str {
   :blunder => "Oh no!"
 }
 
+pub table mark(outcome: Outcome) -> Str {
+  :wise    => "✓"
+  :dither  => "?"
+  :blunder => "✗"
+}
+
 // Breaks text between words, into lines of at most `width` characters.
 pub fn wrap(text: Str, width: Int) -> List<Text> {
   var lines = List<Text>()

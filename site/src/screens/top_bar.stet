@@ -2,7 +2,8 @@
 import icons { Icon }
 import widgets/dialog { Dialog }
 import ../game
-import ../rules/proposal { Outcome, outcome_of }
+import ../rules/proposal { outcome_of }
+import ../wording
 
 pub view TopBar() {
   <header class="top-bar">
@@ -11,7 +12,7 @@ pub view TopBar() {
       for position, petition in game.parade.petitions key position {
         if petition.answer() is some(answer) {
           outcome = outcome_of(petition.proposal.merit, answer)
-          <li class="heard {outcome.name}" aria-label={outcome.name}>{mark(outcome)}</li>
+          <li class="heard {outcome.name}" aria-label={outcome.name}>{wording.mark(outcome)}</li>
         } else {
           <li>{position + 1}</li>
         }
@@ -23,12 +24,6 @@ pub view TopBar() {
       </button>
     </div>
   </header>
-}
-
-table mark(outcome: Outcome) -> Str {
-  :wise    => "✓"
-  :dither  => "?"
-  :blunder => "✗"
 }
 
 pub view PauseDialog() {

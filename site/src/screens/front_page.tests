@@ -1,0 +1,86 @@
+import test_tabs { css, wait }
+import ../playing { faultless_market_day, patchy_market_day, play, start }
+import ../rules/proposal { Proposal }
+import ../rules/proposals
+
+with test_tabs
+
+// A placard's text has no spaces where its lines break.
+fn proposal_on(placard: Str) -> Proposal {
+  proposals.all.first_where(it => it.plea.replace(" ", "") == placard.replace(" ", ""))
+    else panic("no proposal has that plea")
+}
+
+test "the paper prints each placard once, with the answer that was stamped on it" {
+  set_time_limit(120s)
+  tab = start("Market Day")
+  asked = tab.texts(css(".placard")).map(text => proposal_on(text))
+  play(tab, patchy_market_day)
+
+  expect tab.texts(css(".story q")) == [2, 4, 1, 0, 3, 5].map(position => asked[position].plea)
+  expect tab.texts(css(".ruling"))
+    == ["Rejected", "Approved", "Undecided", "Approved", "Rejected", "Approved"]
+  expect tab.texts(css(".story h2")) == [
+    asked[2].if_rejected,
+    asked[4].if_approved,
+    asked[1].if_undecided,
+    asked[0].if_approved,
+    asked[3].if_rejected,
+    asked[5].if_approved,
+  ]
+  expect tab.texts(css(".opinion"))
+    == ["✗ A blunder", "✗ A blunder", "? Dithering", "✓ Wise", "✓ Wise", "✓ Wise"]
+  expect tab.has_text(css(".lead"), "No. 3, from {asked[2].petitioner}")
+
+  // A nod of 57% has had 14 seconds to die down, and a shake of 62% has had most of one.
+  expect tab.texts(css(".lead .evidence")) == ["Nod 2%, shake 51%"]
+  expect tab.texts(css(".poll p"))
+    == ["56%", "☆☆☆", "Suspected of being hollow", "3 wise, 1 dithered, 2 blundered"]
+  expect tab.is_visible("Saturday morning") and tab.is_visible("Market Day: all 6 decisions")
+}
+
+test "doing as the clerk says wins Market Day, and the next parade starts afresh" {
+  set_time_limit(120s)
+  tab = start("Market Day")
+  play(tab, faultless_market_day)
+  expect tab.texts(css(".approval")) == ["100%"] and tab.texts(css(".stars")) == ["★★★"]
+
+  tab.click("Copy the headlines")
+  headlines = tab.texts(css(".story h2")).join("\n✓ ")
+  expect tab.copied() == "The Wobbling Bugle: mayor’s approval at 100%\n✓ {headlines}"
+
+  tab.click("Next: Goose Fair")
+  wait(1s)
+  expect tab.texts(css(".distance")) == ["9 m"] and tab.texts(css(".reading")) == ["0%", "0%"]
+}
+
+test "walking straight down the middle bumps the three geese that stand there" {
+  tab = start("Goose Fair")
+  tab.set_frame_rate(10)
+  tab.key_down("right")
+  wait(45s)
+  expect tab.is_visible("3 geese are consulting a lawyer.")
+  expect tab.is_visible("The band kept a respectful distance.")
+}
+
+test "a player who takes one step and gives up still gets a full paper" {
+  tab = start("Lantern Night")
+  tab.set_frame_rate(10)
+  tab.key_down("right")
+  wait(500ms)
+  tab.key_up("right")
+  wait(75s)
+  expect tab.count(css(".story")) == 11 and tab.is_visible("The band walked into the mayor once.")
+  expect tab.texts(css("button")) == ["Walk it again", "All parades", "Copy the headlines"]
+}
+
+test "starting over during the bow cancels the paper" {
+  tab = start("Market Day")
+  tab.set_frame_rate(10)
+  tab.key_down("right")
+  wait(34s)
+  expect tab.count(css(".confetti")) == 1
+  tab.press("r")
+  wait(4s)
+  expect tab.count(css(".confetti")) == 0 and tab.texts(css("h1")) == ["Market Day"]
+}
