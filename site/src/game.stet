@@ -6,6 +6,7 @@ import ./rules/parade { Parade }
 import ./rules/postbag { Postbag }
 import ./rules/units { ticks_per_second }
 import ./rules/walker { Controls }
+import ./saved
 
 const tick_ms = 1000.0 / F64(ticks_per_second)
 
@@ -85,6 +86,7 @@ task go_to_press {
 
   await sleep(curtain_call)
   paper = newspaper.print(@parade) else return
+  saved.record_approval(@day, paper.approval())
 
   // The buttons are about to go, and can't then report a finger that's lifted.
   input.release_all()

@@ -55,6 +55,7 @@ h1 span { display: block; rotate: -2deg; color: #c92f43; font-size: 1.55em; font
 .ticket strong { font: bold 1.15em / 1.1 var(--font-heading) }
 .weekday { font-size: 0.75em; letter-spacing: 0.1em; text-transform: uppercase }
 .teaser { flex: 1; font-size: 0.85em }
+.best { margin-top: 0.3em; padding: 0.2em 0.8em; border: 2px solid var(--ink); border-radius: 1em; background: var(--gold); color: var(--ink); font-weight: bold; white-space: nowrap }
 
 @media (max-height: 480px) {
   .poster { gap: 0.6em; width: 53%; padding: 1.2em }

@@ -1,6 +1,8 @@
 // The first screen, which explains the game and offers the three parades.
 import ../game
 import ../rules/day { Day }
+import ../saved
+import ./stars { Stars }
 
 table teaser(day: Day) -> Str {
   :market     => "Start here, with a gentle stroll."
@@ -42,5 +44,12 @@ view Ticket(day: Day) {
     <span class="weekday">{day.weekday}</span>
     <strong>{day.title}</strong>
     <span class="teaser">{teaser(day)}</span>
+    <span class="best">
+      if saved.best_approval(day) is some(best) {
+        <Stars approval={best}/> " {best}%"
+      } else {
+        "Play"
+      }
+    </span>
   </button>
 }

@@ -1,0 +1,27 @@
+import test_tabs { css }
+import ./playing { choose, faultless_market_day, patchy_market_day, play, start }
+
+with test_tabs
+
+test "the poster keeps each day's best rating, even after a worse one and a reload" {
+  set_time_limit(120s)
+  tab = start("Market Day")
+  play(tab, patchy_market_day)
+  tab.click("All parades")
+  expect tab.texts(css(".best")) == ["☆☆☆ 56%", "Play", "Play"]
+
+  choose(tab, "Market Day")
+  play(tab, faultless_market_day)
+  tab.click("Walk it again")
+  play(tab, patchy_market_day)
+  tab.reload()
+  expect tab.texts(css(".best")) == ["★★★ 100%", "Play", "Play"]
+}
+
+test "the paper comes out even if the rating can't be saved" {
+  set_time_limit(120s)
+  tab = start("Market Day")
+  tab.set_storage_full(true)
+  play(tab, patchy_market_day)
+  expect tab.texts(css(".approval")) == ["56%"]
+}
