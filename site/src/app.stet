@@ -4,17 +4,20 @@ import ./art/confetti { Confetti }
 import ./art/scene { Scene }
 import ./game
 import ./input
+import ./saved
 import ./screens/dashboard { Dashboard }
 import ./screens/front_page { MorningAfter }
 import ./screens/poster { Poster }
 import ./screens/top_bar { PauseDialog, TopBar }
+import ./sound/soundtrack { Soundtrack }
 
-type Shortcut = pause | restart
+type Shortcut = pause | restart | mute
 
 const commands: List<Command<Shortcut>> = [
   Command { id: :pause, label: "Pause", keys: "p" },
   Command { id: :pause, label: "Pause", keys: "escape" },
   Command { id: :restart, label: "Start over", keys: "r" },
+  Command { id: :mute, label: "Sound", keys: "m" },
 ]
 
 var listener = shortcuts.Listener()
@@ -24,6 +27,7 @@ fn press_key(event: KeyEvent) {
   match @listener.press(event, commands) {
     some(:pause) => game.pause()
     some(:restart) => game.start(game.day)
+    some(:mute) => saved.toggle_sound()
     none => input.press_key(event)
   }
 }
@@ -42,6 +46,7 @@ view Street() {
   <TopBar/>
   <Stage/>
   <Dashboard parade={game.parade}/>
+  <Soundtrack/>
   if game.phase is :paused { <PauseDialog/> }
 }
 

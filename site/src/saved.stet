@@ -16,3 +16,8 @@ pub fn record_approval(day: Day, approval: Int) {
     it.best_approval[day.name] = max(approval, it.best_approval.get(day.name) else 0)
   })
 }
+
+live mute_setting = storage.slot("muted", false)
+pub live is_muted = @mute_setting.value
+
+pub fn toggle_sound() { @mute_setting.set(not @is_muted) }

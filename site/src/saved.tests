@@ -25,3 +25,13 @@ test "the paper comes out even if the rating can't be saved" {
   play(tab, patchy_market_day)
   expect tab.texts(css(".approval")) == ["56%"]
 }
+
+test "the sound stays off after a reload" {
+  tab = start("Market Day")
+  tab.click("Mute")
+  tab.reload()
+  choose(tab, "Market Day")
+  expect tab.is_visible("Unmute")
+  tab.press("m")
+  expect tab.is_visible("Mute")
+}

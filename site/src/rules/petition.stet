@@ -1,6 +1,6 @@
 // A proposal that's being held up beside the route.
 import ./head { Answer, Head }
-import ./proposal { Proposal }
+import ./proposal { Outcome, Proposal, outcome_of }
 
 // A distance along the route. Nothing stands on the starting line or behind it.
 pub type Along = Int where it > 0
@@ -9,3 +9,5 @@ pub type Along = Int where it > 0
 pub data Petition { proposal: Proposal, at: Along, heard: Head? = none }
 
 pub fn Petition.answer(self) -> Answer? { @heard.map(head => head.answer()) }
+
+pub fn Petition.outcome(self) -> Outcome? { outcome_of(@proposal.merit, try @answer()) }

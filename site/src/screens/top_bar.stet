@@ -2,7 +2,7 @@
 import icons { Icon }
 import widgets/dialog { Dialog }
 import ../game
-import ../rules/proposal { outcome_of }
+import ../saved
 import ../wording
 
 pub view TopBar() {
@@ -10,8 +10,7 @@ pub view TopBar() {
     <h1>{game.day.title}</h1>
     <ol class="progress" aria-label="Petitions">
       for position, petition in game.parade.petitions key position {
-        if petition.answer() is some(answer) {
-          outcome = outcome_of(petition.proposal.merit, answer)
+        if petition.outcome() is some(outcome) {
           <li class="heard {outcome.name}" aria-label={outcome.name}>{wording.mark(outcome)}</li>
         } else {
           <li>{position + 1}</li>
@@ -19,6 +18,14 @@ pub view TopBar() {
       }
     </ol>
     <div class="tools">
+      <button
+        class="icon"
+        aria-label={if saved.is_muted { "Unmute" } else { "Mute" }}
+        title="Sound (M)"
+        on.click={saved.toggle_sound()}
+      >
+        <Icon name={if saved.is_muted { icons.volume_x } else { icons.volume_2 }}/>
+      </button>
       <button class="icon" aria-label="Pause" title="Pause (P)" on.click={game.pause()}>
         <Icon name={icons.pause}/>
       </button>
