@@ -3,9 +3,11 @@ import test_tabs { BrowserTab, css, open_tab, wait }
 
 pub fn choose(tab: BrowserTab, day: Str) { tab.click(css(".ticket strong", text: day)) }
 
+// The sound is turned off, since it would move the test to Chromium, which is much slower.
 pub fn start(day: Str) -> BrowserTab {
   tab = open_tab("/")
   choose(tab, day)
+  tab.click("Mute")
   tab
 }
 

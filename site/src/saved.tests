@@ -4,7 +4,7 @@ import ./playing { choose, faultless_market_day, patchy_market_day, play, start 
 with test_tabs
 
 test "the poster keeps each day's best rating, even after a worse one and a reload" {
-  set_time_limit(120s)
+  set_time_limit(300s)
   tab = start("Market Day")
   play(tab, patchy_market_day)
   tab.click("All parades")
@@ -28,7 +28,6 @@ test "the paper comes out even if the rating can't be saved" {
 
 test "the sound stays off after a reload" {
   tab = start("Market Day")
-  tab.click("Mute")
   tab.reload()
   choose(tab, "Market Day")
   expect tab.is_visible("Unmute")

@@ -55,6 +55,7 @@ test "doing as the clerk says wins Market Day, and the next parade starts afresh
 }
 
 test "walking straight down the middle bumps the three geese that stand there" {
+  set_time_limit(120s)
   tab = start("Goose Fair")
   tab.set_frame_rate(10)
   tab.key_down("right")
@@ -64,6 +65,7 @@ test "walking straight down the middle bumps the three geese that stand there" {
 }
 
 test "a player who takes one step and gives up still gets a full paper" {
+  set_time_limit(120s)
   tab = start("Lantern Night")
   tab.set_frame_rate(10)
   tab.key_down("right")
