@@ -24,11 +24,14 @@ var listener = shortcuts.Listener()
 
 fn press_key(event: KeyEvent) {
   if game.phase is not :marching { return }
-  match @listener.press(event, commands) {
-    some(:pause) => game.pause()
-    some(:restart) => game.start(game.day)
-    some(:mute) => saved.toggle_sound()
-    none => input.press_key(event)
+
+  // Moves come first, since on some layouts the key for a sidestep types R.
+  if input.press_key(event) or event.repeat { return }
+  shortcut = @listener.press(event, commands) else return
+  match shortcut {
+    :pause => game.pause()
+    :restart => game.start(game.day)
+    :mute => saved.toggle_sound()
   }
 }
 

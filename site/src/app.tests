@@ -109,3 +109,14 @@ test "starting over wipes the decisions, and so does changing to another day" {
   choose(tab, "Lantern Night")
   expect tab.count(css(".progress li")) == 11 and tab.count(css(".stamp")) == 0
 }
+
+test "the key that pauses the parade also resumes it" {
+  tab = start("Market Day")
+  pause_key = each("p", "escape")
+  tab.press(pause_key)
+  expect tab.is_visible("March on")
+  tab.press(pause_key)
+  expect not tab.is_visible("March on")
+  tab.key_down("right")
+  expect tab.texts(css(".held")) == ["Hold to walk"]
+}

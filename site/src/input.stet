@@ -29,11 +29,13 @@ table sidestep_for(is_up: Bool, is_down: Bool) -> Sidestep {
 
 pub fn is_held(move: Move) -> Bool { @held.any((_, other) => other == move) }
 
-pub fn press_key(event: KeyEvent) {
-  if event.ctrl or event.meta or event.alt { return }
-  move = move_for(event.code) else return
+// Returns false if the key isn't for a move.
+pub fn press_key(event: KeyEvent) -> Bool {
+  if event.ctrl or event.meta or event.alt { return false }
+  move = move_for(event.code) else return false
   event.prevent_default()
   @held[:keyboard(event.code)] = move
+  true
 }
 
 pub fn release_key(event: KeyEvent) { _ = @held.swap_remove(:keyboard(event.code)) }
