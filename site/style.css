@@ -44,7 +44,7 @@ main {
   text-rendering: geometricPrecision;
 }
 
-kbd { padding: 0 0.35em; border: 2px solid var(--ink); border-bottom-width: 4px; background: white; color: var(--ink); font: inherit; font-weight: bold }
+kbd { padding: 0 0.35em; border: 2px solid var(--ink); border-bottom-width: 4px; border-radius: 0.3em; background: white; color: var(--ink); font: inherit; font-weight: bold }
 
 .prompt {
   position: absolute;
@@ -60,6 +60,9 @@ kbd { padding: 0 0.35em; border: 2px solid var(--ink); border-bottom-width: 4px;
 }
 
 .prompt small { display: block; margin-top: 0.3em; color: inherit; font-size: 0.8em; font-weight: normal }
+
+dialog { border: 3px solid var(--ink); background: var(--cream); color: var(--ink) }
+dialog h2 { font: italic bold 1.5rem var(--font-heading) }
 
 /* These are shared by all of the drawings. */
 .inked { stroke: var(--ink); stroke-width: 3; stroke-linecap: round; stroke-linejoin: round }

@@ -11,7 +11,7 @@ pub table ruling(answer: Answer) -> Str {
 pub table gesture(answer: Answer) -> Str {
   :approved  => "Nod"
   :rejected  => "Shake"
-  :undecided => "Keep still"
+  :undecided => "Steady"
 }
 
 pub table motion(answer: Answer) -> Str {
@@ -23,7 +23,7 @@ pub table motion(answer: Answer) -> Str {
 pub table advice(merit: Merit) -> Str {
   :good   => "A good idea. Stop short before the line, then walk on."
   :bad    => "A bad idea. Sidestep just before the line."
-  :thorny => "A trap! Let his head settle before the line."
+  :thorny => "A trap! Walk evenly, and let his head settle."
 }
 
 pub table exclamation(outcome: Outcome) -> Str {

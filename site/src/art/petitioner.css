@@ -30,6 +30,7 @@
 
 @keyframes stamp { from { transform: scale(2.6); opacity: 0 } }
 
+/* The cry drifts forward as the street slides back, which keeps it clear of the mayor. */
 @keyframes cry {
   70% { opacity: 1 }
   to { transform: translate(150px, -90px); opacity: 0 }

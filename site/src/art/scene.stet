@@ -34,7 +34,7 @@ pub view Scene(parade: Parade, day: Day) {
       layer={@backdrop}
       town_hall_x={in_centimeters(parade.length) * buildings_rate + 300.0}
     />
-    <Bunting layer={@backdrop} y={262} has_lanterns={day == :lanterns}/>
+    <Bunting layer={@backdrop} y={278} has_lanterns={day == :lanterns}/>
     <g class="road" transform={@road.transform()}>
       <Road layer={@road}/>
       <Crowd layer={@road}/>

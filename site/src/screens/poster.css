@@ -26,7 +26,7 @@ h1 span { display: block; rotate: -2deg; color: #c92f43; font-size: 1.55em; font
 .pitch { font: 1.2em / 1.35 var(--font-heading); text-wrap: balance }
 
 .lessons { display: grid; justify-content: center; gap: 0.5em; padding: 0; text-align: left }
-.lessons li { display: grid; grid-template-columns: 5.8em 1fr; align-items: center; gap: 0.7em; margin: 0 }
+.lessons li { display: grid; grid-template-columns: 4.6em 1fr; align-items: center; gap: 0.7em; margin: 0 }
 .lessons .tag { text-align: center }
 
 .days { display: grid; grid-template-columns: repeat(3, 1fr); gap: 0.7em }

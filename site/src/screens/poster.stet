@@ -29,8 +29,8 @@ pub view Poster() {
         <span>"Sidestep with " <kbd>"↑"</kbd> " or " <kbd>"↓"</kbd> "."</span>
       </li>
       <li>
-        <strong class="tag undecided">"Keep still"</strong>
-        <span>"Go smoothly. He wobbles for ages."</span>
+        <strong class="tag undecided">"Steady"</strong>
+        <span>"Walk evenly, and he’ll settle. Eventually."</span>
       </li>
     </ul>
     <div class="days">
