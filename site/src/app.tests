@@ -120,3 +120,8 @@ test "the key that pauses the parade also resumes it" {
   tab.key_down("right")
   expect tab.texts(css(".held")) == ["Hold to walk"]
 }
+
+test "random clicks and reloads never break the page" {
+  set_time_limit(120s)
+  start("Goose Fair").run_random_steps(40)
+}

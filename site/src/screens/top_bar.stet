@@ -34,7 +34,11 @@ pub view TopBar() {
 }
 
 pub view PauseDialog() {
-  <Dialog aria-label="Paused" on.close={game.resume()} on.keydown={if event.key.lower_ascii() == "p" and not event.repeat { game.resume() }}>
+  <Dialog
+    aria-label="Paused"
+    on.close={game.resume()}
+    on.keydown={if event.key.lower_ascii() == "p" and not event.repeat { game.resume() }}
+  >
     <div class="stack">
       <h2>"The band is catching its breath"</h2>
       <p>

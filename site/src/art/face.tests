@@ -1,0 +1,41 @@
+import test_tabs { BrowserTab, css, wait }
+import ../playing { start }
+
+with test_tabs
+
+fn spread(values: [Int]) -> Int { (values.max() else 0) - (values.min() else 0) }
+
+// How far the nose travels across the face and down it, over the time of one nod.
+fn nose_travel(tab: BrowserTab) -> (Int, Int) {
+  var across = List<Int>(), down = List<Int>()
+  for _ in 0..22 {
+    wait(50ms)
+    transform = tab.attribute(css(".nose"), "transform") else panic("the nose has no transform")
+    words = transform.replace("translate(", "").replace(")", "")
+    place = words.split(' ').list().filter_map(word => (try word.to_float()).round().to_int())
+    across.push(place[0])
+    down.push(place[1])
+  }
+
+  (spread(across), spread(down))
+}
+
+test "after a stop, the nose goes up and down and not from side to side" {
+  tab = start("Market Day")
+  tab.key_down("right")
+  wait(2s)
+  tab.key_up("right")
+  wait(1s)
+  (across, down) = nose_travel(tab)
+  expect across == 0 and down > 40
+}
+
+test "after a sidestep, the nose goes from side to side and not up and down" {
+  tab = start("Market Day")
+  tab.key_down("up")
+  wait(400ms)
+  tab.key_up("up")
+  wait(1s)
+  (across, down) = nose_travel(tab)
+  expect across > 70 and down == 0
+}
