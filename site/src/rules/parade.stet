@@ -55,6 +55,13 @@ pub fn Parade.tick(edit self, controls: Controls) {
   // The keys never move the head: it depends on nothing but the change in the walker's speed.
   claim @head == (old @head).after(@walker.jolt_since(old @walker))
 
+  // Whatever is pressed, he can't nod harder without a change of pace, or shake harder without a
+  // swerve.
+  claim if @walker.speed == old @walker.speed { @head.nod.energy() <= old @head.nod.energy() }
+  claim if @walker.side_speed == old @walker.side_speed {
+    @head.shake.energy() <= old @head.shake.energy()
+  }
+
   // A petition keeps the head of the tick in which it's passed, and nothing else ever changes it.
   claim @petitions.size == old @petitions.size
   claim every i in 0..@petitions.size {

@@ -21,7 +21,11 @@ pub table Axis | cosine: Int | sine: Int {
 
 // The square of the swing's width. It counts momentum, since a head that's rushing through the
 // middle of its swing is far from still.
-pub fn Spring.energy(self) -> Int { @bend * @bend + @momentum * @momentum }
+pub fn Spring.energy(self) -> Int {
+  claim (result == 0) == (self == Spring {})
+
+  @bend * @bend + @momentum * @momentum
+}
 
 // The swing's width as a share of the full swing, rounded down.
 pub fn Spring.percent(self) -> Int {
