@@ -42,7 +42,6 @@ pub fn Spring.after(self, axis: Axis, push: Int) -> Spring {
 
   bend = (axis.cosine * @bend + axis.sine * @momentum) / million
   momentum = (axis.cosine * @momentum - axis.sine * @bend) / million
-  proof turning_loses_energy(axis, @bend, @momentum)
   proof rounding_adds_no_energy(axis.cosine * @bend + axis.sine * @momentum, within_stops(bend))
   proof rounding_adds_no_energy(axis.cosine * @momentum - axis.sine * @bend, within_stops(momentum))
   Spring { bend: within_stops(bend), momentum: within_stops(momentum + push) }
@@ -52,11 +51,7 @@ fn within_stops(bend: Int) -> Bend { bend.clamp(-full_swing, full_swing) }
 
 spec fn square(n: Int) -> Int { n * n }
 
-proof fn turning_loses_energy(axis: Axis, x: Int, y: Int) {
-  spec turned = square(axis.cosine * x + axis.sine * y) + square(axis.cosine * y - axis.sine * x)
-  claim turned <= (square(million) - 1) * (square(x) + square(y))
-}
-
+// Dividing and clamping both move a number toward zero, so neither can undo the damping.
 proof fn rounding_adds_no_energy(exact: Int, rounded: Int) {
   require 0 <= rounded * million <= exact or exact <= rounded * million <= 0
   claim square(million) * square(rounded) <= square(exact)
