@@ -6,13 +6,14 @@ import ./layout { road_y }
 // It's out of sight by then.
 const flight_ticks = 3 * ticks_per_second
 
+const half_length = 30.0
 const warning_distance = 5 * meter
 
 // The geese on the near side of the mayor have to be drawn after him, and the others before.
 pub view Geese(parade: Parade, is_near_side: Bool) {
   for position, goose in parade.geese key position {
     if (goose.across >= parade.walker.across) != is_near_side { continue }
-    <g transform="translate({in_centimeters(goose.at) + 30.0} {road_y(goose.across)})">
+    <g class="goose" transform="translate({in_centimeters(goose.at) + half_length} {road_y(goose.across)})">
       if goose.startled_at is some(tick) {
         if parade.ticks - tick < flight_ticks {
           <FlyingGoose seconds={F64(parade.ticks - tick) / F64(ticks_per_second)}/>

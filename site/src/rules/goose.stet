@@ -2,11 +2,11 @@
 import ./units { centimeter }
 import ./walker { Across, Walker }
 
-// These are measured from the middle of the figure to the middle of the goose.
+// These are measured from the middle of the figure.
 const reach_ahead = 70 * centimeter
 const reach_aside = 34 * centimeter
 
-// `startled_at` is the tick in which the mayor bumped into it.
+// `at` is where its chest is, and `startled_at` is the tick in which the mayor bumped into it.
 pub data Goose { at: Int, across: Across, startled_at: Int? = none }
 
 // Whether the walker would bump into it by going straight on.

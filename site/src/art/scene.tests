@@ -1,0 +1,26 @@
+import test_tabs { css, wait }
+import ../playing { start }
+
+with test_tabs
+
+test "the lines and the geese are drawn where the rules have them" {
+  tab = start("Lantern Night")
+  for meters in [8, 12, 16, 25, 32, 36, 41, 53, 58, 61, 64] {
+    expect tab.count(css(".petitioner[transform='translate({meters}00 0)']")) == 1
+  }
+
+  // At 46 meters, they leave only the near side open.
+  for (y, geese) in [(552, 1), (604, 1), (656, 0)] {
+    expect tab.count(css(".goose[transform='translate(4630 {y})']")) == geese
+  }
+}
+
+test "the band is drawn 220 centimeters closer once it has caught up" {
+  tab = start("Lantern Night")
+  expect tab.attribute(css(".band"), "transform") == "translate(-176 0)"
+  tab.key_down("right")
+  wait(100ms)
+  tab.key_up("right")
+  wait(3s)
+  expect tab.attribute(css(".band"), "transform") == "translate(44 0)"
+}
