@@ -13,7 +13,10 @@ const warning_distance = 5 * meter
 pub view Geese(parade: Parade, is_near_side: Bool) {
   for position, goose in parade.geese key position {
     if (goose.across >= parade.walker.across) != is_near_side { continue }
-    <g class="goose" transform="translate({in_centimeters(goose.at) + half_length} {road_y(goose.across)})">
+    <g
+      class="goose"
+      transform="translate({in_centimeters(goose.at) + half_length} {road_y(goose.across)})"
+    >
       if goose.startled_at is some(tick) {
         if parade.ticks - tick < flight_ticks {
           <FlyingGoose seconds={F64(parade.ticks - tick) / F64(ticks_per_second)}/>

@@ -1,6 +1,7 @@
 // The strip above the street, which shows how the parade is going, and can pause it.
 import icons { Icon }
 import widgets/dialog { Dialog }
+import widgets/tooltips { Tooltips }
 import ../game
 import ../saved
 import ../wording
@@ -21,16 +22,24 @@ pub view TopBar() {
       <button
         class="icon"
         aria-label={if saved.is_muted { "Unmute" } else { "Mute" }}
-        title="Sound (M)"
+        data-tip="Sound"
+        data-tip-keys="M"
         on.click={saved.toggle_sound()}
       >
         <Icon name={if saved.is_muted { icons.volume_x } else { icons.volume_2 }}/>
       </button>
-      <button class="icon" aria-label="Pause" title="Pause (P)" on.click={game.pause()}>
+      <button
+        class="icon"
+        aria-label="Pause"
+        data-tip="Pause"
+        data-tip-keys="P"
+        on.click={game.pause()}
+      >
         <Icon name={icons.pause}/>
       </button>
     </div>
   </header>
+  <Tooltips/>
 }
 
 pub view PauseDialog() {
