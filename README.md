@@ -23,7 +23,7 @@ It's written in Stet, whose pages are experimental, and has only been tried in C
 
 These are **proved**, for every call that returns.
 
-- **The larger motion gives the answer.** It's undecided exactly when both swings are under 20% of a full one. Otherwise it's approved if the nod is wider than the shake, and rejected if it isn't.
+- **The larger motion gives the answer.** It's undecided exactly when both swings are under 20% of a full one. Otherwise it's approved if the nod is wider than the shake, and rejected if it isn't. Measuring a swing's width is only tested.
 - **A petition is answered as he passes it,** from the head as it is in that tick. It's never answered sooner, and no later tick changes it.
 - **The newspaper lists every petition exactly once,** with that answer, and has no other stories. There's a paper exactly when the parade is over.
 - **The keys never move the head directly.** Its next state depends only on its last, and on the change in the walker's speed. A nod can't grow without a change of pace, nor a shake without a swerve, and a swing that's left alone dies down.

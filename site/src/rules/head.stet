@@ -20,9 +20,14 @@ pub data Head { nod: Spring = Spring {}, shake: Spring = Spring {} }
 
 // The head one tick later. It lags behind the body, so braking throws it forward.
 pub fn Head.after(self, jolt: Jolt) -> Head {
-  // Only a change of pace can widen a nod, and only a swerve can widen a shake.
-  claim if jolt.forward == 0 { result.nod.energy() <= @nod.energy() }
-  claim if jolt.sideways == 0 { result.shake.energy() <= @shake.energy() }
+  // A nod dies down unless the pace changes, and a shake dies down unless there's a swerve.
+  claim if jolt.forward == 0 {
+    result.nod.energy() < @nod.energy() or result.nod == Spring {}
+  }
+
+  claim if jolt.sideways == 0 {
+    result.shake.energy() < @shake.energy() or result.shake == Spring {}
+  }
 
   Head {
     nod: @nod.after(:nod, -jolt.forward * nod_leverage),
