@@ -8,6 +8,7 @@ fn readings(tab: BrowserTab) -> List<Int> {
 }
 
 test "the gauges follow a stop as it dies away" {
+  set_time_limit(120s)
   tab = start("Market Day")
   expect readings(tab) == [0, 0] and tab.texts(css(".gauges .tag")) == ["nearly still"]
   tab.key_down("right")

@@ -1,0 +1,38 @@
+import test_tabs { css, wait }
+import ./playing
+
+with test_tabs
+
+// He covers 9.5 meters in 6 seconds, and the second petition is at 19.
+test "he walks at the same pace on a slow screen and a fast one" {
+  set_time_limit(120s)
+  tab = playing.start("Market Day")
+  tab.set_frame_rate(each(10, 50, 144))
+  tab.key_down("right")
+  wait(6s)
+  expect tab.texts(css(".distance")) == ["10 m"]
+}
+
+// Twenty frames are then worth 2 seconds, or 2.6 of the 8 meters to the first petition.
+test "a frame that stalls moves him on by only a tenth of a second" {
+  tab = playing.start("Market Day")
+  tab.set_frame_rate(1)
+  tab.key_down("right")
+  wait(20s)
+  expect tab.texts(css(".distance")) == ["6 m"] and tab.count(css(".stamp")) == 0
+}
+
+test "the keys neither walk nor steer him during the bow" {
+  set_time_limit(120s)
+  tab = playing.start("Market Day")
+  tab.set_frame_rate(10)
+  tab.key_down("right")
+  wait(34s)
+  expect tab.count(css(".confetti")) == 1
+  stopped_at = tab.attribute(css(".road"), "transform")
+  tab.key_down("up")
+  wait(1s)
+  expect tab.attribute(css(".road"), "transform") == stopped_at
+  expect tab.attribute(css(".mayor"), "transform") == "translate(190 604)"
+  expect tab.texts(css(".gauges .tag")) == ["nodding"]
+}

@@ -1,0 +1,30 @@
+import test_tabs { BrowserTab, css, wait }
+import ./playing { start }
+
+with test_tabs
+
+fn mayors_place(tab: BrowserTab) -> Text? { tab.attribute(css(".mayor"), "transform") }
+
+test "W sidesteps to the far curb, and S to the near one" {
+  (key, y) = each(("w", 538), ("s", 670))
+  tab = start("Market Day")
+  tab.key_down(key)
+  wait(1s)
+  expect mayors_place(tab) == "translate(190 {y})" and tab.texts(css(".distance")) == ["8 m"]
+}
+
+test "D walks straight on, even with both sidesteps held" {
+  tab = start("Market Day")
+  for key in ["d", "w", "s"] { tab.key_down(key) }
+
+  wait(2s)
+  expect mayors_place(tab) == "translate(190 604)" and tab.texts(css(".distance")) == ["6 m"]
+}
+
+test "a shortcut of the browser's isn't a move" {
+  tab = start("Market Day")
+  tab.key_down("w")
+  tab.key_down(each("ctrl", "meta", "alt"))
+  tab.key_down("d")
+  expect tab.count(css(".held")) == 1 and tab.count(css(".held.up")) == 1
+}
