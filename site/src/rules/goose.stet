@@ -15,5 +15,10 @@ pub fn Goose.is_in_path_of(self, walker: Walker) -> Bool {
 }
 
 pub fn Goose.is_touching(self, walker: Walker) -> Bool {
+  // He bumps a standing goose that's up to 70 centimeters ahead, and less than 34 to either side.
+  spec is_just_ahead = 0 <= @at - walker.distance <= 70 * centimeter
+  spec is_in_line = -34 * centimeter < @across - walker.across < 34 * centimeter
+  claim result == (@startled_at is none and is_just_ahead and is_in_line)
+
   @is_in_path_of(walker) and @at - walker.distance <= reach_ahead
 }

@@ -70,6 +70,14 @@ pub fn Parade.tick(edit self, controls: Controls) {
     @petitions[i] == if is_passed { Petition { ..before, heard: @head } } else { before }
   }
 
+  // A goose that he bumps stops him dead, unless the band is pushing him.
+  spec is_bumping = any goose in old @geese { goose.is_touching(old @walker) }
+  spec is_clear_of_band = old @band.gap >= old @band.pace
+  claim if is_bumping and is_clear_of_band { @walker.speed == 0 }
+
+  // Nothing else comes between the keys and his feet.
+  claim if not is_bumping and is_clear_of_band { @walker == (old @walker).after(controls) }
+
   // The band always gains ground and never passes him, so a parade can't get stuck.
   claim if old @is_under_way() {
     @walker.distance - @band.gap > old @walker.distance - old @band.gap
@@ -92,6 +100,12 @@ pub fn Parade.tick(edit self, controls: Controls) {
 
 // Returns true if the walker bumped into any.
 fn startle_geese(edit geese: [Goose], walker: Walker, now: Int) -> Bool {
+  claim result == any goose in old geese { goose.is_touching(walker) }
+  claim every i, before in old geese {
+    geese[i]
+      == if before.is_touching(walker) { Goose { ..before, startled_at: now } } else { before }
+  }
+
   var is_bumped = false
   for edit goose in geese {
     if goose.is_touching(walker) {

@@ -59,6 +59,15 @@ test "dodging a goose makes him shake" {
   expect answers(parade) == [:rejected] and parade.geese_startled() == 0
 }
 
+// The shorter step takes him 31 centimeters aside, and the longer one 36.
+test "a dodge that's a little too small still bumps the goose" {
+  (step, bumps) = each((275ms, 1), (315ms, 0))
+  var parade = parade_with_goose()
+  hold(edit parade, swerve_up, step)
+  walk_to(edit parade, 7)
+  expect parade.geese_startled() == bumps
+}
+
 test "the band waits for the first step, and then shoves a dawdler to the town hall" {
   var parade = Parade([petition_at(7)], [Goose { at: 5 * meter, across: 0 }], 400)
   hold(edit parade, stand, 10s)
