@@ -41,6 +41,11 @@ pub fn Head.answer(self) -> Answer {
   claim (result == :undecided) == is_nearly_still
   claim (result == :approved) == (not is_nearly_still and @nod.energy() > @shake.energy())
 
+  // The gauges and the paper never show widths that contradict the answer.
+  claim (result == :undecided) == (@nod.percent() < 20 and @shake.percent() < 20)
+  claim if result == :approved { @nod.percent() >= @shake.percent() }
+  claim if result == :rejected { @shake.percent() >= @nod.percent() }
+
   // Nothing becomes law without a nod, and nobody is turned down without a shake.
   claim if @nod == Spring {} { result != :approved }
   claim if @shake == Spring {} { result != :rejected }

@@ -22,6 +22,7 @@ pub table Axis | cosine: Int | sine: Int {
 // The square of the swing's width. It counts momentum, since a head that's rushing through the
 // middle of its swing is far from still.
 pub fn Spring.energy(self) -> Int {
+  claim result == square(@bend) + square(@momentum)
   claim (result == 0) == (self == Spring {})
 
   @bend * @bend + @momentum * @momentum
@@ -29,7 +30,11 @@ pub fn Spring.energy(self) -> Int {
 
 // The swing's width as a share of the full swing, rounded down.
 pub fn Spring.percent(self) -> Int {
-  (F64(@energy()).sqrt() * 100.0 / F64(full_swing)).floor().to_int_clamped(0, 100)
+  claim 0 <= result <= 100
+  claim square(result * 10_000) <= @energy()
+  claim result == 100 or @energy() < square((result + 1) * 10_000)
+
+  min(@energy().isqrt() * 100 / full_swing, 100)
 }
 
 // How far the spring is bent just now, from -1 to 1.
@@ -39,6 +44,20 @@ pub fn Spring.lean(self) -> F64 { F64(@bend) / F64(full_swing) }
 pub fn Spring.after(self, axis: Axis, push: Int) -> Spring {
   // Left alone, a swing only ever dies down.
   claim if push == 0 { result.energy() < @energy() or result.energy() == 0 }
+
+  // So the energy is a fair measure of a swing: the neck never bends beyond that width, and a swing
+  // of 1% or more keeps nearly all of it from tick to tick, wherever it is on the circle.
+  claim square(result.bend) <= @energy()
+  claim if push == 0 and square(full_swing / 100) <= @energy() <= square(full_swing) {
+    result.energy() * 1000 >= @energy() * 997
+  } by {
+    spec bend = axis.cosine * @bend + axis.sine * @momentum
+    spec momentum = axis.cosine * @momentum - axis.sine * @bend
+    prove square(bend) + square(momentum) <= square(million) * @energy()
+    prove square(bend) + square(momentum) >= 998_000 * million * @energy()
+    rounding_takes_little_energy(bend, result.bend)
+    rounding_takes_little_energy(momentum, result.momentum)
+  }
 
   bend = (axis.cosine * @bend + axis.sine * @momentum) / million
   momentum = (axis.cosine * @momentum - axis.sine * @bend) / million
@@ -55,4 +74,12 @@ spec fn square(n: Int) -> Int { n * n }
 proof fn rounding_adds_no_energy(exact: Int, rounded: Int) {
   require 0 <= rounded * million <= exact or exact <= rounded * million <= 0
   claim square(million) * square(rounded) <= square(exact)
+}
+
+proof fn rounding_takes_little_energy(exact: Int, rounded: Int) {
+  require (exact - rounded * million).abs() < million
+  claim square(exact) <= 1_000_100 * million * (square(rounded) + 10_000)
+
+  prove square(exact) <= square(million) * square(rounded.abs() + 1)
+  prove square(rounded.abs() - 10_000) >= 0
 }
