@@ -15,6 +15,7 @@ pub data Newspaper { stories: List<Story>, geese_startled: Int, shoves: Int }
 // Bad news sells, so the blunders come first. There's no paper until the parade is over.
 pub fn print(parade: Parade) -> Newspaper? {
   claim (result is none) == not parade.is_over()
+  claim (result is none) == (parade.walker.distance < parade.length)
 
   // Every petition is listed exactly once.
   claim if result is some(paper) {

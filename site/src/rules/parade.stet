@@ -26,8 +26,16 @@ pub type Parade {
   claim every petition in @petitions { petition.at <= @length }
 
 pub fn Parade.new(petitions: [Petition], geese: [Goose], band_pace: Pace) -> Parade {
+  // Each petition keeps its proposal and its place, and starts out unheard.
   claim result.petitions.size == petitions.size
-  claim every i in 0..petitions.size { result.petitions[i].proposal == petitions[i].proposal }
+  claim every i, given in petitions {
+    result.petitions[i] == Petition { proposal: given.proposal, at: given.at }
+  }
+
+  claim result.geese == geese and result.band == Band { pace: band_pace }
+
+  // He stands on the starting line, with no wobble left over from another parade.
+  claim result.walker == Walker {} and result.head == Head {} and not result.is_over()
 
   var farthest = 0
   for petition in petitions { farthest = max(farthest, petition.at) }
@@ -46,6 +54,12 @@ pub fn Parade.is_over(self) -> Bool { @walker.distance >= @length }
 pub fn Parade.is_under_way(self) -> Bool { @walker.distance > 0 and not @is_over() }
 
 pub fn Parade.next_petition(self) -> Petition? {
+  // The clerk never skips a petition, or announces one that's behind him.
+  claim if result is some(next) { @petitions.has(next) and next.at > @walker.distance }
+  claim every petition in @petitions {
+    petition.at <= @walker.distance or (result is some(next) and next.at <= petition.at)
+  }
+
   @petitions.filter(petition => petition.heard is none).min_by(petition => petition.at)
 }
 
@@ -79,9 +93,11 @@ pub fn Parade.tick(edit self, controls: Controls) {
   claim if not is_bumping and is_clear_of_band { @walker == (old @walker).after(controls) }
 
   // The band always gains ground and never passes him, so a parade can't get stuck.
-  claim if old @is_under_way() {
-    @walker.distance - @band.gap > old @walker.distance - old @band.gap
+  claim if 0 < old @walker.distance < @length {
+    @walker.distance - @band.gap >= old @walker.distance - old @band.gap + @band.pace
   }
+
+  claim @length == old @length and @band.pace == old @band.pace
 
   is_band_marching = @is_under_way()
   least_speed = if is_band_marching { @band.least_speed() } else { 0 }

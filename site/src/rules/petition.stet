@@ -8,6 +8,10 @@ pub type Along = Int where it > 0
 // `heard` is the head as it was when the mayor passed.
 pub data Petition { proposal: Proposal, at: Along, heard: Head? = none }
 
-pub fn Petition.answer(self) -> Answer? { @heard.map(head => head.answer()) }
+pub fn Petition.answer(self) -> Answer? {
+  claim if @heard is some(head) { result == head.answer() } else { result is none }
+
+  @heard.map(head => head.answer())
+}
 
 pub fn Petition.outcome(self) -> Outcome? { outcome_of(@proposal.merit, try @answer()) }

@@ -62,5 +62,8 @@ pub fn Walker.after(
 }
 
 pub fn Walker.jolt_since(self, earlier: Walker) -> Jolt {
+  claim earlier.speed + result.forward == @speed
+  claim earlier.side_speed + result.sideways == @side_speed
+
   Jolt { forward: @speed - earlier.speed, sideways: @side_speed - earlier.side_speed }
 }
