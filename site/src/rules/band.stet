@@ -3,6 +3,8 @@
 import ./units { centimeter }
 import ./walker { Speed }
 
+must only panic explicitly
+
 // The band hurries to keep within this, so he can't save up time by getting far ahead.
 pub const longest_gap = 220 * centimeter
 
@@ -17,6 +19,9 @@ pub fn Band.is_shoving(self) -> Bool { @gap == 0 }
 pub fn Band.least_speed(self) -> Speed { max(0, @pace - @gap) }
 
 pub fn Band.follow(edit self, speed: Speed) {
+  // Otherwise only Gap's guard would keep the band from passing him, by halting the parade.
+  proved require @gap + speed >= @pace
+
   was_shoving = @is_shoving()
   @gap = min(@gap + speed - @pace, longest_gap)
   if @is_shoving() and not was_shoving { @shoves += 1 }
