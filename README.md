@@ -31,13 +31,33 @@ These are **proved**, for every call that returns.
 
 These are **only tested**.
 
-- A stop or a sidestep moves the head enough to count, and setting off doesn't.
+- Which stops and sidesteps count, as listed below.
 - Each parade can be walked without a mistake, and no proposal comes up twice in the first run through all three.
 - Bumping into geese, the approval rating, and the choice of a headline for each answer.
 - What the page draws from the rules: the head, the gauges, the lines, the stamps and the printed front page.
 - The keys, touch, pausing and saving.
 
 A test checks that the sound plays without an error, but nobody has listened to it.
+
+## Which moves count
+
+A move jolts the head as it starts and again as it ends, so it can cancel its own wobble. That's fair play. Each move here begins with a still head, clear of the geese and the band, and is judged half a second after it ends. One that falls between two rows may go either way.
+
+| Move | The head is |
+|-|-|
+| Letting go at full speed for 0.1 to 1.9 s, and walking on | nodding |
+| The same for 0.05 s or less | nearly still |
+| The same for 2 s, when setting off cancels what's left of the nod | nearly still |
+| Stopping after walking for 0.4 to 3 s (he reaches full speed in 1) | nodding |
+| Stopping after walking for 0.35 s or less | nearly still |
+| Setting off | nearly still |
+| A sidestep of 0.15 to 0.65 s, with 15 cm or more of room | shaking |
+| A sidestep of 0.95 s or more, with 105 cm or more of room | shaking |
+| A sidestep of 0.75 to 0.85 s, about as long as one shake, with 85 cm or more of room | nearly still |
+| A longer one with 85 to 100 cm of room, since the curb ends it at that time | nearly still |
+| A sidestep of 0.05 s or less, or with 10 cm or less of room | nearly still |
+
+Room is the distance to the curb that he's stepping toward, and the road is 132 cm wide.
 
 ## Where the brief was silent
 

@@ -1,9 +1,10 @@
 // Helpers that the tests of the rules share.
+import ./head { Head }
 import ./parade { Parade }
 import ./petition { Petition }
 import ./proposal { Merit, Proposal }
 import ./units { meter, ticks_per_second }
-import ./walker { Controls }
+import ./walker { Controls, Walker }
 
 pub const stand = Controls {}
 pub const walk = Controls { is_walking: true }
@@ -32,4 +33,15 @@ pub fn hold(edit parade: Parade, controls: Controls, time: Duration) {
 
 pub fn walk_to(edit parade: Parade, meters: Int) {
   while parade.walker.distance < meters * meter { parade.tick(walk) }
+}
+
+// The mayor by himself, who can be put anywhere on an empty road.
+pub data Figure { walker: Walker = Walker {}, head: Head = Head {} }
+
+pub fn Figure.hold(edit self, controls: Controls, time: Duration) {
+  for _ in 0..time.ms() * ticks_per_second / 1000 {
+    walker = @walker.after(controls)
+    @head = @head.after(walker.jolt_since(@walker))
+    @walker = walker
+  }
 }

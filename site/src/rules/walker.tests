@@ -1,17 +1,5 @@
 import ./head { Head }
-
-data Figure { walker: Walker = Walker {}, head: Head = Head {} }
-
-const walk = Controls { is_walking: true }
-const stand = Controls {}
-
-fn Figure.hold(edit self, controls: Controls, time: Duration) {
-  for _ in 0..time.ms() * units.ticks_per_second / 1000 {
-    walker = @walker.after(controls)
-    @head = @head.after(walker.jolt_since(@walker))
-    @walker = walker
-  }
-}
+import ./samples { Figure, stand, walk }
 
 test "setting off never counts as a nod" {
   var figure = Figure {}
