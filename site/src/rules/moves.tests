@@ -1,6 +1,8 @@
 // Which stops and sidesteps count, as README.md lists them. Each begins with a still head, and is
 // judged half a second after it ends.
+import ./day { Day }
 import ./head { Answer }
+import ./postbag { Postbag }
 import ./samples { Figure, hold, petition_at, quiet_parade, stand, walk, walk_to }
 import ./units { centimeter }
 import ./walker { Controls, Sidestep, Walker, curb, top_speed }
@@ -95,4 +97,15 @@ test "a petition is left undecided by a sidestep that has canceled its own wobbl
   walk_to(edit parade, 8)
   petition = parade.petitions[0]
   expect petition.answer() == answer and petition.heard.map(it => it.shake.percent()) == shake
+}
+
+// The proofs would say nothing if no parade met their conditions.
+test "the moves that are proved can be made on a real route" {
+  var postbag = Postbag(1)
+  var parade = Day.goose_fair.parade(edit postbag)
+  walk_to(edit parade, 3)
+  var swerving = copy parade
+  swerve(edit swerving, samples.swerve_up)
+  stop_short(edit parade)
+  expect parade.head.answer() == :approved and swerving.head.answer() == :rejected
 }

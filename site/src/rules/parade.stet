@@ -76,6 +76,16 @@ pub fn Parade.tick(edit self, controls: Controls) {
     @head.shake.energy() <= old @head.shake.energy()
   }
 
+  // Any braking throws a resting head forward, and any swerve leaves it behind.
+  claim if old @head.nod.energy() == 0 and @walker.speed < old @walker.speed {
+    @head.nod.momentum > 0
+  }
+
+  claim if old @head.shake.energy() == 0 {
+    swerve = @walker.side_speed - old @walker.side_speed
+    swerve == 0 or @head.shake.momentum * swerve < 0
+  }
+
   // A petition keeps the head of the tick in which it's passed, and nothing else ever changes it.
   claim @petitions.size == old @petitions.size
   claim every i in 0..@petitions.size {

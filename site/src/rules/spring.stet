@@ -83,3 +83,46 @@ proof fn rounding_takes_little_energy(exact: Int, rounded: Int) {
   prove square(exact) <= square(million) * square(rounded.abs() + 1)
   prove square(rounded.abs() - 10_000) >= 0
 }
+
+// The energy of the difference between two swings.
+pub spec fn difference(a: Spring, b: Spring) -> Int {
+  opaque
+  square(a.bend - b.bend) + square(a.momentum - b.momentum)
+}
+
+// A wobble that's already there can't grow by being pushed along with the rest of the swing. So a
+// move need only be worked out for a resting spring.
+pub proof fn same_push_keeps_close(a: Spring, b: Spring, axis: Axis, push: Bend, limit: Int) {
+  require difference(a, b) < limit and limit >= square(full_swing / 100)
+  claim difference(a.after(axis, push), b.after(axis, push)) < limit
+
+  spec bend = axis.cosine * (a.bend - b.bend) + axis.sine * (a.momentum - b.momentum)
+  spec momentum = axis.cosine * (a.momentum - b.momentum) - axis.sine * (a.bend - b.bend)
+  turning_damps(axis, a.bend - b.bend, a.momentum - b.momentum)
+  rounding_parts_little(bend, a.after(axis, push).bend - b.after(axis, push).bend)
+  rounding_parts_little(momentum, a.after(axis, push).momentum - b.after(axis, push).momentum)
+}
+
+// These two cases of the triangle inequality say that a swing is at least 20% wide if it's within
+// 20% of one of 40%, or within 10% of one of 30%.
+pub proof fn close_to_a_wide_swing_is_wide(swing: Spring, wide: Spring) {
+  claim 2 * swing.energy() >= wide.energy() - 2 * difference(swing, wide)
+  claim 3 * swing.energy() >= 2 * wide.energy() - 6 * difference(swing, wide)
+
+  prove square(2 * swing.bend - wide.bend) + square(2 * swing.momentum - wide.momentum) >= 0
+  prove square(3 * swing.bend - 2 * wide.bend) + square(3 * swing.momentum - 2 * wide.momentum) >= 0
+}
+
+proof fn turning_damps(axis: Axis, bend: Int, momentum: Int) {
+  claim square(axis.cosine * bend + axis.sine * momentum)
+      + square(axis.cosine * momentum - axis.sine * bend)
+    <= 998_100 * million * (square(bend) + square(momentum))
+}
+
+proof fn rounding_parts_little(exact: Int, rounded: Int) {
+  require rounded.abs() * million <= exact.abs() + 2 * million
+  claim 999_800 * million * square(rounded) <= square(exact) + 20_000 * square(million)
+
+  prove if rounded.abs() >= 2 { square(million) * square(rounded.abs() - 2) <= square(exact) }
+  prove square(rounded.abs() - 10_000) >= 0
+}
