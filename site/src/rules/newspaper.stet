@@ -16,18 +16,7 @@ pub data Newspaper { stories: List<Story>, geese_startled: Int, shoves: Int }
 pub fn print(parade: Parade) -> Newspaper? {
   claim (result is none) == not parade.is_over()
   claim (result is none) == (parade.walker.distance < parade.length)
-
-  // Every petition is listed exactly once.
-  claim if result is some(paper) {
-    every position in 0..parade.petitions.size {
-      paper.stories.count(story => story.position == position) == 1
-    }
-  }
-
-  // No story is made up, and none has an answer that its petition didn't get.
-  claim if result is some(paper) {
-    every story in paper.stories { is_true_of(story, parade) }
-  }
+  claim if result is some(paper) { is_report_of(paper, parade) }
 
   if not parade.is_over() { return none }
   var stories = List<Story>()
@@ -38,6 +27,16 @@ pub fn print(parade: Parade) -> Newspaper? {
 
   stories.sort_by(story => story.outcome().points)
   Newspaper { stories, geese_startled: parade.geese_startled(), shoves: parade.band.shoves }
+}
+
+// Every petition is listed exactly once. No story is made up, and none has an answer that its
+// petition didn't get.
+pub spec fn is_report_of(paper: Newspaper, parade: Parade) -> Bool {
+  lists_each_once = every position in 0..parade.petitions.size {
+    paper.stories.count(story => story.position == position) == 1
+  }
+
+  lists_each_once and every story in paper.stories { is_true_of(story, parade) }
 }
 
 spec fn is_true_of(story: Story, parade: Parade) -> Bool {

@@ -1,0 +1,103 @@
+// A whole visit to the game, from the poster through a parade to its newspaper.
+import ./day { Day }
+import ./head { Head }
+import ./newspaper { Newspaper, is_report_of }
+import ./parade { Parade }
+import ./postbag { Postbag }
+import ./units { ticks_per_second }
+import ./walker { Controls, Walker }
+
+pub type Phase = choosing | marching | paused | reading(Newspaper)
+
+// The page keeps one of these, and can only change it by the methods here.
+pub type Carnival {
+  pub readonly phase: Phase,
+  pub readonly day: Day,
+  pub readonly parade: Parade,
+  postbag: Postbag,
+}
+  // The paper that's being read is about the parade that was just walked.
+  claim if @phase is :reading(paper) { @parade.is_over() and is_report_of(paper, @parade) }
+  // Only a tick or a fresh start changes the parade, and so the head or a decision.
+  claim every method except [tick, start, go_to_poster] { @parade == old @parade }
+  claim every method except [start] { @day == old @day }
+
+pub fn Carnival.new(seed: Int) -> Carnival {
+  claim is_fresh(result.parade)
+
+  Carnival { phase: :choosing, day: :market, parade: rehearsal(), postbag: Postbag(seed) }
+}
+
+spec fn is_fresh(parade: Parade) -> Bool {
+  parade.walker == Walker {}
+    and parade.head == Head {}
+    and every petition in parade.petitions { petition.heard is none }
+}
+
+pub fn Carnival.start(edit self, day: Day) {
+  claim @phase is :marching and @day == day and is_fresh(@parade)
+
+  @phase = :marching
+  @day = day
+  @parade = day.parade(edit @postbag)
+}
+
+pub fn Carnival.pause(edit self) {
+  if @phase is :marching { @phase = :paused }
+}
+
+pub fn Carnival.resume(edit self) {
+  if @phase is :paused { @phase = :marching }
+}
+
+pub fn Carnival.go_to_poster(edit self) {
+  claim @phase is :choosing and is_fresh(@parade)
+
+  @phase = :choosing
+  @parade = rehearsal()
+}
+
+// Beside the poster, the mayor shows what he can do in a street with no petitions.
+fn rehearsal() -> Parade { Parade([], [], Day.market.band_pace) }
+
+table rehearsed_move(half_second: Int) -> Controls {
+  4..=7 => Controls {}
+  15    => Controls { is_walking: true, sidestep: :up }
+  16    => Controls { is_walking: true, sidestep: :down }
+  else  => Controls { is_walking: true }
+}
+
+pub fn Carnival.tick(edit self, held: Controls) {
+  claim @phase == old @phase
+  claim if @phase is :paused | :reading(_) {
+    @parade == old @parade
+  } else {
+    @parade.head == (old @parade.head).after(@parade.walker.jolt_since(old @parade.walker))
+  }
+
+  // The keys are obeyed as far as the town hall, and ignored during the bow.
+  claim before Parade.tick(parade, controls) {
+    if old @phase is :marching {
+      controls == if parade.is_over() { Controls {} } else { held }
+    }
+  }
+
+  match @phase {
+    :choosing => @parade.tick(rehearsed_move(@parade.ticks * 2 / ticks_per_second % 28))
+    :marching => @parade.tick(if @parade.is_over() { Controls {} } else { held })
+    :paused | :reading(_) => {}
+  }
+}
+
+pub fn Carnival.is_at_town_hall(self) -> Bool { @phase is :marching and @parade.is_over() }
+
+pub fn Carnival.go_to_press(edit self) {
+  // Every parade that's walked to its end gets a paper, and a rehearsal never does.
+  claim if old @phase is :marching and @parade.is_over() {
+    @phase is :reading(_)
+  } else {
+    @phase == old @phase
+  }
+
+  if @is_at_town_hall() and newspaper.print(@parade) is some(paper) { @phase = :reading(paper) }
+}
