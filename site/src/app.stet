@@ -4,12 +4,25 @@ import ./art/confetti { Confetti }
 import ./art/scene { Scene }
 import ./game
 import ./input
+import ./rules/carnival { Carnival }
+import ./rules/newspaper
+import ./rules/parade { Parade }
+import ./rules/spring { Spring }
 import ./saved
 import ./screens/dashboard { Dashboard }
 import ./screens/front_page { MorningAfter }
 import ./screens/poster { Poster }
 import ./screens/top_bar { PauseDialog, TopBar }
 import ./sound/soundtrack { Soundtrack }
+
+// No handler moves the head. Only the passing of time does, through the walker.
+claim never uses Carnival.tick except [game.march]
+claim never uses Parade.tick except [Carnival.tick]
+claim never uses Spring.after except [Parade.tick]
+
+// No screen can make up a parade or a paper of its own.
+claim never uses Parade.new except [Carnival.new, Carnival.start, Carnival.go_to_poster]
+claim never uses newspaper.print except [Carnival.go_to_press]
 
 type Shortcut = pause | restart | mute
 
@@ -54,6 +67,9 @@ view Street() {
 }
 
 view Stage() {
+  // No drawing can tilt the head by looking at the keys.
+  claim never uses input.is_held
+
   <div class="stage">
     <Scene parade={game.parade} day={game.day}/>
     if game.is_at_town_hall { <Confetti/> }

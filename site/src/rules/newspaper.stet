@@ -10,7 +10,12 @@ pub fn Story.headline(self) -> Str { @proposal.headline(@answer) }
 
 pub fn Story.outcome(self) -> Outcome { outcome_of(@proposal.merit, @answer) }
 
-pub data Newspaper { stories: List<Story>, geese_startled: Int, shoves: Int }
+// Other files can only get one from `print`, and can't alter it.
+pub type Newspaper {
+  pub readonly stories: List<Story>,
+  pub readonly geese_startled: Int,
+  pub readonly shoves: Int,
+}
 
 // Bad news sells, so the blunders come first. There's no paper until the parade is over.
 pub fn print(parade: Parade) -> Newspaper? {

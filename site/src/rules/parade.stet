@@ -24,6 +24,8 @@ pub type Parade {
     (petition.heard is not none) == (petition.at <= @walker.distance)
   }
   claim every petition in @petitions { petition.at <= @length }
+  // Any method that's added beside `tick` can move the head only as `tick` does.
+  claim every method { @head == (old @head).after(@walker.jolt_since(old @walker)) }
 
 pub fn Parade.new(petitions: [Petition], geese: [Goose], band_pace: Pace) -> Parade {
   // Each petition keeps its proposal and its place, and starts out unheard.
