@@ -6,7 +6,13 @@ import ./proposal { Outcome, Proposal, outcome_of }
 // `position` is the petition's place in the parade's list, and `head` is what it saw.
 pub data Story { key position: Int, proposal: Proposal, head: Head, answer: Answer }
 
-pub fn Story.headline(self) -> Str { @proposal.headline(@answer) }
+pub fn Story.headline(self) -> Str {
+  claim if @answer == :approved { result == @proposal.if_approved }
+  claim if @answer == :rejected { result == @proposal.if_rejected }
+  claim if @answer == :undecided { result == @proposal.if_undecided }
+
+  @proposal.headline(@answer)
+}
 
 pub fn Story.outcome(self) -> Outcome { outcome_of(@proposal.merit, @answer) }
 
@@ -57,6 +63,10 @@ pub fn Newspaper.count(self, outcome: Outcome) -> Int {
 
 // The mayor's approval in percent. It's rounded down, so only a faultless parade gets 100.
 pub fn Newspaper.approval(self) -> Int {
+  claim 0 <= result <= 100
+  claim (result == 100)
+    == every story in @stories { story.answer == story.proposal.merit.wise_answer }
+
   if @stories.is_empty() { return 100 }
   @stories.sum(story => story.outcome().points) / @stories.size
 }
