@@ -40,12 +40,15 @@ fn pass_petition(tab: BrowserTab, trick: Trick) {
   while tab.count(css(".stamp")) == stamps { wait(200ms) }
 }
 
-// Plays a whole parade, as far as the newspaper.
-pub fn play(tab: BrowserTab, tricks: [Trick]) {
+pub fn pass_petitions(tab: BrowserTab, tricks: [Trick]) {
   tab.set_frame_rate(10)
   tab.key_down("right")
   for trick in tricks { pass_petition(tab, trick) }
+}
 
+// Plays a whole parade, as far as the newspaper.
+pub fn play(tab: BrowserTab, tricks: [Trick]) {
+  pass_petitions(tab, tricks)
   wait(8s)
   tab.key_up("right")
 }

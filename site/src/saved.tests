@@ -1,4 +1,4 @@
-import test_tabs { css }
+import test_tabs { css, wait }
 import ./playing { choose, faultless_market_day, patchy_market_day, play, start }
 
 with test_tabs
@@ -33,4 +33,15 @@ test "the sound stays off after a reload" {
   expect tab.is_visible("Unmute")
   tab.press("m")
   expect tab.is_visible("Mute")
+}
+
+test "a rating is kept under the day that was walked" {
+  set_time_limit(120s)
+  tab = start("Goose Fair")
+  tab.set_frame_rate(10)
+  tab.key_down("right")
+  wait(45s)
+  rating = "{tab.texts(css(".stars"))[0]} {tab.texts(css(".approval"))[0]}"
+  tab.click("All parades")
+  expect tab.texts(css(".best")) == ["Play", rating, "Play"]
 }

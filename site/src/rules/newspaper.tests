@@ -32,3 +32,9 @@ test "a parade with no petitions gets an empty paper" {
 }
 
 expect [59, 60, 79, 80, 99, 100].map(stars) == [0, 1, 1, 2, 2, 3]
+
+test "his reputation changes at every 20%" {
+  for approval in 1..=100 {
+    expect (reputation(approval) != reputation(approval - 1)) == (approval % 20 == 0)
+  }
+}

@@ -1,5 +1,5 @@
 import test_tabs { css, wait }
-import ../playing { faultless_market_day, patchy_market_day, play, start }
+import ../playing { faultless_market_day, pass_petitions, patchy_market_day, play, start }
 import ../rules/proposal { Proposal }
 import ../rules/proposals
 
@@ -15,7 +15,10 @@ test "the paper prints each placard once, with the answer that was stamped on it
   set_time_limit(120s)
   tab = start("Market Day")
   asked = tab.texts(css(".placard")).map(text => proposal_on(text))
-  play(tab, patchy_market_day)
+  pass_petitions(tab, patchy_market_day)
+  expect tab.texts(css(".stamp"))
+    == ["Approved", "Undecided", "Rejected", "Rejected", "Approved", "Approved"]
+  wait(8s)
 
   expect tab.texts(css(".story q")) == [2, 4, 1, 0, 3, 5].map(position => asked[position].plea)
   expect tab.texts(css(".ruling"))
@@ -31,9 +34,16 @@ test "the paper prints each placard once, with the answer that was stamped on it
   expect tab.texts(css(".opinion"))
     == ["✗ A blunder", "✗ A blunder", "? Dithering", "✓ Wise", "✓ Wise", "✓ Wise"]
   expect tab.has_text(css(".lead"), "No. 3, from {asked[2].petitioner}")
+  for position, it in asked {
+    expect tab.has_text(css(".stories"), "No. {position + 1}, from {it.petitioner}: {it.plea}")
+  }
 
   // A nod of 57% has had 14 seconds to die down, and a shake of 62% has had most of one.
   expect tab.texts(css(".lead .evidence")) == ["Nod 2%, shake 51%"]
+
+  // The portrait shows that moment too, and a nod of under 3% tips the neck by under half a degree.
+  tilt = (tab.attribute(css(".lead .neck"), "transform") else "").replace("rotate(", "")
+  expect tilt.replace(")", "").to_float() is some(degrees) and degrees.abs() < 0.5
   expect tab.texts(css(".poll p"))
     == ["56%", "☆☆☆", "Suspected of being hollow", "3 wise, 1 dithered, 2 blundered"]
   expect tab.is_visible("Saturday morning") and tab.is_visible("Market Day: all 6 decisions")
@@ -77,6 +87,7 @@ test "a player who takes one step and gives up still gets a full paper" {
 }
 
 test "starting over during the bow cancels the paper" {
+  set_time_limit(120s)
   tab = start("Market Day")
   tab.set_frame_rate(10)
   tab.key_down("right")
