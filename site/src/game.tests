@@ -1,4 +1,4 @@
-import test_tabs { css, wait }
+import test_tabs { css, open_blank_tab, wait }
 import ./playing
 
 with test_tabs
@@ -35,4 +35,12 @@ test "the keys neither walk nor steer him during the bow" {
   expect tab.attribute(css(".road"), "transform") == stopped_at
   expect tab.attribute(css(".mayor"), "transform") == "translate(190 604)"
   expect tab.texts(css(".gauges .tag")) == ["nodding"]
+}
+
+test "there's no rehearsal for someone who wants less motion" {
+  tab = open_blank_tab()
+  tab.set_reduced_motion(true)
+  tab.visit("/")
+  wait(2s)
+  expect tab.attribute(css(".road"), "transform") == "translate(190.0 0)"
 }

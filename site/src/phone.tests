@@ -16,6 +16,15 @@ test "one thumb can sidestep while the other keeps walking" {
   expect tab.count(css(".held")) == 0
 }
 
+test "a touch that the phone cancels lets go of its button" {
+  set_time_limit(120s)
+  tab = start("Market Day")
+  tab.finger_down("Hold to walk", 10.0, 10.0)
+  expect tab.count(css(".held")) == 1
+  tab.cancel_touch()
+  expect tab.count(css(".held")) == 0
+}
+
 test "the poster and the street fit a small screen" {
   set_time_limit(120s)
   tab = open_tab("/")
