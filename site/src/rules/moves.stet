@@ -1,5 +1,8 @@
 // Proofs that the player's two moves work. Each plays its move in any parade that has room for it.
 // The page doesn't call them.
+//
+// The build works out how wide a move swings a resting spring, and the real spring stays within its
+// first wobble of that. A move's push is its change of speed in a tick, times the head's leverage.
 import ./parade { Parade }
 import ./spring {
   Axis, Bend, Spring, close_to_a_wide_swing_is_wide, difference, same_push_keeps_close,
@@ -72,6 +75,8 @@ pub fn swerve(edit parade: Parade, controls: Controls) {
     invariant parade.walker.speed == old parade.walker.speed
     invariant toward(controls.sidestep, parade.walker.side_speed) == 24 * tick
     invariant toward(controls.sidestep, parade.walker.across) <= curb - 10 * centimeter + 480 * tick
+
+    // The road stays clear for the rest of the move.
     invariant is_clear_for(parade, swerve_ticks - tick)
     invariant parade.head.nod.energy() < energy_at(20)
     invariant difference(parade.head.shake, pushed_from_rest(:shake, push, tick)) < energy_at(10)
@@ -84,7 +89,6 @@ pub fn swerve(edit parade: Parade, controls: Controls) {
   prove is_swerve_wide
   prove pushed_from_rest(:shake, swerve_push, swerve_ticks).percent() >= 30
   prove pushed_from_rest(:shake, -swerve_push, swerve_ticks).percent() >= 30
-  prove pushed_from_rest(:shake, push, swerve_ticks).energy() >= energy_at(30)
   proof close_to_a_wide_swing_is_wide(
     parade.head.shake,
     pushed_from_rest(:shake, push, swerve_ticks),

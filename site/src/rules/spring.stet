@@ -53,8 +53,6 @@ pub fn Spring.after(self, axis: Axis, push: Int) -> Spring {
   } by {
     spec bend = axis.cosine * @bend + axis.sine * @momentum
     spec momentum = axis.cosine * @momentum - axis.sine * @bend
-    prove square(bend) + square(momentum) <= square(million) * @energy()
-    prove square(bend) + square(momentum) >= 998_000 * million * @energy()
     rounding_takes_little_energy(bend, result.bend)
     rounding_takes_little_energy(momentum, result.momentum)
   }
@@ -81,7 +79,6 @@ proof fn rounding_takes_little_energy(exact: Int, rounded: Int) {
   claim square(exact) <= 1_000_100 * million * (square(rounded) + 10_000)
 
   prove square(exact) <= square(million) * square(rounded.abs() + 1)
-  prove square(rounded.abs() - 10_000) >= 0
 }
 
 // The energy of the difference between two swings.
@@ -124,5 +121,4 @@ proof fn rounding_parts_little(exact: Int, rounded: Int) {
   claim 999_800 * million * square(rounded) <= square(exact) + 20_000 * square(million)
 
   prove if rounded.abs() >= 2 { square(million) * square(rounded.abs() - 2) <= square(exact) }
-  prove square(rounded.abs() - 10_000) >= 0
 }
