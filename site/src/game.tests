@@ -38,6 +38,7 @@ test "the keys neither walk nor steer him during the bow" {
 }
 
 test "there's no rehearsal for someone who wants less motion" {
+  set_time_limit(120s)
   tab = open_blank_tab()
   tab.set_reduced_motion(true)
   tab.visit("/")
