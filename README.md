@@ -23,19 +23,27 @@ It's written in Stet, whose pages are experimental, and has only been tried in C
 
 These are **proved**, for every call that returns.
 
-- **The larger motion gives the answer.** It's undecided exactly when both swings are under 20% of a full one. Otherwise it's approved if the nod is wider than the shake, and rejected if it isn't. Measuring a swing's width is only tested.
-- **A petition is answered as he passes it,** from the head as it is in that tick. It's never answered sooner, and no later tick changes it.
-- **The newspaper lists every petition exactly once,** with that answer, and has no other stories. There's a paper exactly when the parade is over.
-- **The keys never move the head directly.** Its next state depends only on its last, and on the change in the walker's speed. A nod can't grow without a change of pace, nor a shake without a swerve, and a swing that's left alone dies down.
-- **A parade can't get stuck.** From his first step to the town hall, the band gains ground in every tick, and never passes him.
+- **The larger motion gives the answer.** It's undecided exactly when both swings are under 20% of a full one. Otherwise it's approved if the nod is wider than the shake, and rejected if it isn't.
+- **A swing's width is measured fairly.** It counts bend and momentum alike, and the neck can't bend beyond it in the next tick. Its percentage is that width, rounded down and at most 100, and never contradicts the answer.
+- **Braking makes a nod.** Any braking throws a resting head forward. A full stop from full speed, going straight, leaves a nearly still head nodding, whatever wobble it had. That needs a clear road: the band 35 cm behind, and no goose in the next 105.
+- **Swerving makes a shake.** Any swerve sets a resting head moving sideways. A twelfth of a second into a sidestep, a nearly still head is shaking. That needs a clear road, 10 cm of room, a shake that was under 10%, and a mayor who was standing or going straight at full speed. What's left of either move by the time he reaches a line is only tested.
+- **A petition is answered as he passes it,** from the head as it is in that tick. It's never answered sooner, and no later tick changes it. A new parade has each petition that it was given, in its place and unheard, and a still head.
+- **The newspaper lists every petition exactly once,** with that answer and its headline, and has no other stories. It can be printed exactly when the parade is over. The paper that the game holds for reading is always of the parade that was just walked, and no screen can make up another. Approval is 100% exactly when every answer was wise.
+- **The keys never move the head directly.** Its next state depends only on its last, and on the change in the walker's speed. A nod can't grow without a change of pace, nor a shake without a swerve, and a swing that's left alone dies down. Only the frame loop can run a tick, so no handler can swing the head, and the drawing of the street can't see the keys. No claim stops game.stet from putting back an earlier copy of the whole game.
+- **The keys don't steer him during the bow,** and a tick changes nothing during a pause.
+- **A goose stops him dead** if it's standing up to 70 cm ahead and less than 34 to either side, unless the band is pushing him. Nothing but those two comes between the controls and his walk.
+- **A parade can't get stuck.** From his first step to the town hall, the band gains at least its pace in every tick, and never passes him.
 
 These are **only tested**.
 
-- Which stops and sidesteps count, as listed below.
-- Each parade can be walked without a mistake, and no proposal comes up twice in the first run through all three.
-- Bumping into geese, the approval rating, and the choice of a headline for each answer.
-- What the page draws from the rules: the head, the gauges, the lines, the stamps and the printed front page.
-- The keys, touch, pausing and saving.
+- Which stops and sidesteps count, as listed below, and that a swing halves in three seconds.
+- What's on each day's route. Each can be walked without a mistake, and no proposal comes up twice in the first run through all three.
+- The frame loop: he walks at the same pace at 10, 50 and 144 frames a second, and a stall moves him on by only a tenth of a second. The paper comes out after the bow.
+- Ratings under 100%, the stars, and the order of the stories.
+- What the page draws from the rules, since no claim can say what a view shows: the head, the gauges, the lines, the stamps and the printed front page.
+- Which key or button makes which move, and pausing and saving.
+
+Overflow, as of the distance walked or the count of ticks, is **checked at run time**. No parade comes near it.
 
 A test checks that the sound plays without an error, but nobody has listened to it.
 
@@ -70,6 +78,6 @@ Room is the distance to the curb that he's stepping toward, and the road is 132 
 
 ## The code
 
-It's all in site/src. rules/ has the rules and their claims, with no vars or views, and parade.stet there is the place to start. game.stet, input.stet and saved.stet have the state. art/ has the drawings, screens/ has the HTML around them, and sound/ has the band.
+It's all in site/src. rules/ has the rules and their claims, with no vars or views, and parade.stet there is the place to start. carnival.stet ties a parade to its paper, moves.stet has the proofs about stops and sidesteps, and the claims about the whole page are in app.stet. game.stet, input.stet and saved.stet have the state. art/ has the drawings, screens/ has the HTML around them, and sound/ has the band.
 
 The page uses Stet's look, icons, dialog, tooltips and shortcuts. The walking keys are handled by hand, since shortcuts doesn't report a key that's held. The newspaper doesn't use extra/data_table, since it's a page of stories and not a table. Decisions aren't toasts, since they have to show where the player is looking.
