@@ -31,7 +31,7 @@ These are **proved**, for every call that returns.
 - **The newspaper lists every petition exactly once,** with that answer and its headline, and has no other stories. It can be printed exactly when the parade is over. The paper that the game holds for reading is always of the parade that was just walked, and no screen can make up another. Approval is 100% exactly when every answer was wise.
 - **The keys never move the head directly.** Its next state depends only on its last, and on the change in the walker's speed. A nod can't grow without a change of pace, nor a shake without a swerve, and a swing that's left alone dies down. Only the frame loop can run a tick, so no handler can swing the head, and the drawing of the street can't see the keys. No claim stops game.stet from putting back an earlier copy of the whole game.
 - **The keys don't steer him during the bow,** and a tick changes nothing during a pause.
-- **A goose stops him dead** if it's standing up to 70 cm ahead and less than 34 to either side, unless the band is pushing him. Nothing but those two comes between the controls and his walk.
+- **A goose stops him dead** if it's standing up to 70 cm ahead and less than 34 to either side, unless the band is pushing him. Clear of both, he walks just as he would on an empty road.
 - **A parade can't get stuck.** From his first step to the town hall, the band gains at least its pace in every tick, and never passes him.
 
 These are **only tested**.
