@@ -25,3 +25,38 @@ test "the browser's shortcut for printing doesn't end a pause" {
   tab.press("ctrl+p")
   expect tab.is_visible("March on")
 }
+
+type Effect = toggles_pause | starts_over | toggles_sound | nothing
+
+table effect_of(key: Str) -> Effect {
+  "p" or "escape" => :toggles_pause
+  "r"             => :starts_over
+  "m"             => :toggles_sound
+  else            => :nothing
+}
+
+test "a key does the same thing once, paused or not, and however long it's held" {
+  set_time_limit(120s)
+  was_paused = each(false, true)
+  key = each("p", "escape", "r", "m", "x", "right")
+  modifier = each("", "ctrl", "alt", "meta")
+  tab = start("Market Day")
+  if was_paused { tab.click("Pause") }
+  first_plea = tab.texts(css(".plea"))
+
+  // With a modifier, Escape belongs to the browser, which may close the dialog.
+  if key == "escape" and modifier != "" { return }
+  if modifier != "" { tab.key_down(modifier) }
+  tab.key_down(key)
+  plea = tab.texts(css(".plea"))
+
+  effect = if modifier == "" { effect_of(key) } else { :nothing }
+  is_paused = effect != :starts_over and was_paused != (effect == :toggles_pause)
+  expect (plea != first_plea) == (effect == :starts_over)
+  for _ in 0..3 {
+    expect tab.is_visible("March on") == is_paused
+    expect tab.count(css("[aria-label=Mute]")) == if effect == :toggles_sound { 1 } else { 0 }
+    expect tab.texts(css(".plea")) == plea
+    tab.key_repeat(key)
+  }
+}
