@@ -36,13 +36,16 @@ const commands: List<Command<Shortcut>> = [
 var listener = shortcuts.Listener()
 
 fn press_key(event: KeyEvent) {
-  if game.phase is not :marching { return }
+  if game.phase is not :marching | :paused { return }
 
   // Moves come first, since on some layouts the key for a sidestep types R.
-  if input.press_key(event) or event.repeat { return }
+  if input.press_key(event) { return }
+
+  // The listener has to see a repeat too, or the browser would let Escape close the dialog.
   shortcut = @listener.press(event, commands) else return
+  if event.repeat { return }
   match shortcut {
-    :pause => game.pause()
+    :pause => if game.phase is :paused { game.resume() } else { game.pause() }
     :restart => game.start(game.day)
     :mute => saved.toggle_sound()
   }
@@ -63,7 +66,9 @@ view Street() {
   <Stage/>
   <Dashboard parade={game.parade}/>
   <Soundtrack/>
-  if game.phase is :paused { <PauseDialog/> }
+
+  // A keydown never leaves a dialog.
+  if game.phase is :paused { <PauseDialog on.keydown={press_key(event)}/> }
 }
 
 view Stage() {

@@ -38,7 +38,7 @@ table effect_of(key: Str) -> Effect {
 test "a key does the same thing once, paused or not, and however long it's held" {
   set_time_limit(120s)
   was_paused = each(false, true)
-  key = each("p", "escape", "r", "m", "x", "right")
+  key = each("p", "escape", "r", "m", "k", "right")
   modifier = each("", "ctrl", "alt", "meta")
   tab = start("Market Day")
   if was_paused { tab.click("Pause") }

@@ -42,12 +42,8 @@ pub view TopBar() {
   <Tooltips/>
 }
 
-pub view PauseDialog() {
-  <Dialog
-    aria-label="Paused"
-    on.close={game.resume()}
-    on.keydown={if event.key.lower_ascii() == "p" and not event.repeat { game.resume() }}
-  >
+pub view PauseDialog(...dialog) {
+  <Dialog aria-label="Paused" on.close={game.resume()} ...>
     <div class="stack">
       <h2>"The band is catching its breath"</h2>
       <p>
