@@ -17,3 +17,45 @@ test "a pause with the right arrow held doesn't make him approve the next petiti
   wait(2s)
   expect tab.texts(css(".stamp")) == ["Undecided"]
 }
+
+table Key | button: Str {
+  right   | "walk"
+  up      | "up"
+  down    | "down"
+}
+
+type Step = toggle(Key) | press_p | press_escape | click | restart | leave_window
+type Steps = List<Step> where it.size <= 12
+
+test "a move is held for just as long as its key, unless the window is left" (steps: Steps) {
+  set_time_limit(120s)
+  tab = start("Market Day")
+  var down = Set<Key>(), forgotten = Set<Key>()
+  for step in steps {
+    match step {
+      :toggle(key) if down.has(key) => {
+        tab.key_up(key.name)
+        _ = down.swap_remove(key)
+        _ = forgotten.swap_remove(key)
+      }
+      :toggle(key) => {
+        tab.key_down(key.name)
+        down.add(key)
+      }
+      :press_p => tab.press("p")
+      :press_escape => tab.press("escape")
+      :click => tab.click(if tab.is_visible("March on") { "March on" } else { "Pause" })
+      :restart => tab.press("r")
+      :leave_window => {
+        tab.hide()
+        tab.show()
+        forgotten = copy down
+      }
+    }
+
+    for key in Key.all {
+      is_held = tab.count(css(".held.{key.button}")) == 1
+      expect is_held == (down.has(key) and not forgotten.has(key))
+    }
+  }
+}
