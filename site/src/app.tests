@@ -75,7 +75,7 @@ test "Enter starts the first parade, and the rehearsal leaves no wobble in it" {
   expect tab.attribute(css(".neck"), "transform") == "rotate(0.0)"
 }
 
-test "a pause freezes the parade, and forgets the keys that were held" {
+test "a pause freezes the parade, and keeps the keys that are held" {
   tab = start("Market Day")
   tab.key_down("right")
   tab.key_down("up")
@@ -85,7 +85,7 @@ test "a pause freezes the parade, and forgets the keys that were held" {
   wait(20s)
   tab.click("March on")
   after = (tab.attribute(css(".road"), "transform"), tab.attribute(css(".nose"), "transform"))
-  expect after == before and tab.count(css(".held")) == 0
+  expect after == before and tab.count(css(".held")) == 2
 }
 
 test "leaving the tab pauses the parade" {

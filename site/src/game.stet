@@ -21,15 +21,16 @@ pub live parade = @carnival.parade
 
 pub fn start(chosen: Day) { @carnival.start(chosen) }
 
-pub fn pause() {
-  // A key that's let go in another window is never reported.
-  input.release_all()
-  @carnival.pause()
-}
+// What's held stays held, or he'd brake as soon as the pause ended, and so nod.
+pub fn pause() { @carnival.pause() }
 
 pub fn resume() { @carnival.resume() }
 
-pub fn go_to_poster() { @carnival.go_to_poster() }
+pub fn go_to_poster() {
+  // The buttons are about to go, and can't then report a finger that's lifted.
+  input.release_all()
+  @carnival.go_to_poster()
+}
 
 var wants_less_motion = Window.matches_media("(prefers-reduced-motion: reduce)")
 
@@ -65,6 +66,9 @@ task go_to_press {
 task pause_when_left {
   loop {
     await Window.wait_for(["blur"])
+
+    // A key that's let go in another window is never reported.
+    input.release_all()
     pause()
   }
 }

@@ -1,5 +1,5 @@
 import test_tabs { css, wait }
-import ./playing { start }
+import ./playing { choose, start }
 
 with test_tabs
 
@@ -58,4 +58,18 @@ test "a move is held for just as long as its key, unless the window is left" (st
       expect is_held == (down.has(key) and not forgotten.has(key))
     }
   }
+}
+
+test "a button that's let go during a pause, or left behind on the street, isn't held afterward" {
+  set_time_limit(120s)
+  leaves_street = each(false, true)
+  tab = start("Market Day")
+  tab.hover("Hold to walk")
+  tab.pointer_down()
+  tab.press("p")
+  expect tab.count(css(".held")) == 1
+  if leaves_street { tab.press_in("All parades", "enter") }
+  tab.pointer_up()
+  if leaves_street { choose(tab, "Market Day") } else { tab.click("March on") }
+  expect tab.count(css(".held")) == 0
 }
