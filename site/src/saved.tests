@@ -1,5 +1,5 @@
 import test_tabs { css, wait }
-import ./playing { choose, faultless_market_day, patchy_market_day, play, start }
+import ./playing { choose, faultless_market_day, pass_petitions, patchy_market_day, play, start }
 
 with test_tabs
 
@@ -44,4 +44,15 @@ test "a rating is kept under the day that was walked" {
   rating = "{tab.texts(css(".stars"))[0]} {tab.texts(css(".approval"))[0]}"
   tab.click("All parades")
   expect tab.texts(css(".best")) == ["Play", rating, "Play"]
+}
+
+test "starting over during the bow doesn't lose the rating that was just earned" {
+  set_time_limit(120s)
+  tab = start("Market Day")
+  pass_petitions(tab, faultless_market_day)
+  while tab.count(css(".confetti")) == 0 { wait(100ms) }
+
+  tab.press("r")
+  tab.reload()
+  expect tab.texts(css(".best")) == ["★★★ 100%", "Play", "Play"]
 }
