@@ -1,4 +1,4 @@
-import test_tabs { css, wait }
+import test_tabs { css, open_tab, wait }
 import ./playing { choose, faultless_market_day, pass_petitions, patchy_market_day, play, start }
 
 with test_tabs
@@ -55,4 +55,45 @@ test "starting over during the bow doesn't lose the rating that was just earned"
   tab.press("r")
   tab.reload()
   expect tab.texts(css(".best")) == ["★★★ 100%", "Play", "Play"]
+}
+
+type Exit = restart | poster | reload | hidden_and_reloaded
+
+// Walking evenly leaves every petition undecided, which is worth 40%.
+test "a parade is rated once he reaches the town hall, and not before, however it's left" {
+  set_time_limit(120s)
+  exit = each(Exit.all)
+  has_arrived = each(true, false)
+  tab = start("Market Day")
+  tab.set_frame_rate(10)
+  tab.key_down("right")
+  wait(33s)
+  expect tab.count(css(".stamp")) == 6 and tab.count(css(".confetti")) == 0
+  while has_arrived and tab.count(css(".confetti")) == 0 { wait(100ms) }
+
+  match exit {
+    :restart => {
+      tab.press("r")
+      tab.reload()
+    }
+    :poster => {
+      tab.click("Pause")
+      tab.click("All parades")
+    }
+    :reload => tab.reload()
+    :hidden_and_reloaded => {
+      tab.hide()
+      tab.show()
+      tab.reload()
+    }
+  }
+
+  expect tab.texts(css(".best")) == [if has_arrived { "☆☆☆ 40%" } else { "Play" }, "Play", "Play"]
+}
+
+test "the rehearsal earns no rating, though it walks past the town hall" {
+  tab = open_tab("/")
+  tab.set_frame_rate(10)
+  wait(15s)
+  expect tab.texts(css(".best")) == ["Play", "Play", "Play"]
 }
