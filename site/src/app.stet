@@ -22,7 +22,7 @@ claim never uses Spring.after except [Parade.tick]
 
 // No screen can make up a parade or a paper of its own.
 claim never uses Parade.new except [Carnival.new, Carnival.start, Carnival.go_to_poster]
-claim never uses newspaper.print except [Carnival.go_to_press]
+claim never uses newspaper.print except [Carnival.go_to_press, Carnival.approval]
 
 type Shortcut = pause | restart | mute
 

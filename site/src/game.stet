@@ -55,12 +55,13 @@ pub live is_at_town_hall = @carnival.is_at_town_hall()
 task go_to_press {
   run while @is_at_town_hall
 
+  // The player needn't stay for the paper.
+  if @carnival.approval() is some(approval) { saved.record_approval(@day, approval) }
   await sleep(curtain_call)
 
   // The buttons are about to go, and can't then report a finger that's lifted.
   input.release_all()
   @carnival.go_to_press()
-  if @phase is :reading(paper) { saved.record_approval(@day, paper.approval()) }
 }
 
 task pause_when_left {

@@ -91,6 +91,15 @@ pub fn Carnival.tick(edit self, held: Controls) {
 
 pub fn Carnival.is_at_town_hall(self) -> Bool { @phase is :marching and @parade.is_over() }
 
+// The rating that the paper will print.
+pub fn Carnival.approval(self) -> Int? {
+  // Every parade that's walked to its end is rated, and a rehearsal never is.
+  claim (result is not none) == (@phase is not :choosing and @parade.is_over())
+
+  if @phase is :choosing { return none }
+  (try newspaper.print(@parade)).approval()
+}
+
 pub fn Carnival.go_to_press(edit self) {
   // Every parade that's walked to its end gets a paper, and a rehearsal never does.
   claim if old @phase is :marching and @parade.is_over() {
