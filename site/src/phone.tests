@@ -33,3 +33,11 @@ test "the poster and the street fit a small screen" {
   tab.click(css(".ticket.lanterns"))
   expect not tab.overflows_horizontally(css("html"))
 }
+
+test "Lantern Night can be paused on a small phone that's held sideways" {
+  set_time_limit(120s)
+  tab = start("Lantern Night")
+  tab.resize(568, 320)
+  button = tab.bounding_box("Pause")
+  expect button.x + button.width <= 568.0
+}
