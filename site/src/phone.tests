@@ -1,5 +1,6 @@
-import test_tabs { css, open_tab, wait }
+import test_tabs { BoundingBox, BrowserTab, css, open_tab, wait }
 import ./playing { start }
+import ./rules/proposals
 
 with test_tabs
 
@@ -40,4 +41,50 @@ test "Lantern Night can be paused on a small phone that's held sideways" {
   tab.resize(568, 320)
   button = tab.bounding_box("Pause")
   expect button.x + button.width <= 568.0
+}
+
+// These are phones and tablets each way up, and the narrowest window for each layout.
+const windows: [(Int, Int)] = [
+  (320, 568), (375, 667), (761, 1024), (480, 320), (568, 320), (667, 375), (600, 500), (1101, 700),
+]
+
+fn is_inside(inner: BoundingBox, outer: BoundingBox) -> Bool {
+  inner.x >= outer.x
+    and inner.y >= outer.y
+    and inner.x + inner.width <= outer.x + outer.width + 0.5
+    and inner.y + inner.height <= outer.y + outer.height + 0.5
+}
+
+// Returns the parts of the street's screen that are cut off or squeezed in a window of this size.
+fn misfits(tab: BrowserTab, width: Int, height: Int) -> List<Text> {
+  tab.resize(width, height)
+  window = BoundingBox { x: 0.0, y: 0.0, width: F64(width), height: F64(height) }
+  note = tab.bounding_box(css(".note"))
+  var found = List<Text>()
+  if not tab.bounding_boxes(css("button, .progress li, .note")).all(it => is_inside(it, window)) {
+    found.push("the controls")
+  }
+
+  if tab.overflows_horizontally(css(".note, .gauges, .foot, .top-bar")) { found.push("some text") }
+  if not is_inside(tab.bounding_box(css(".advice")), note) { found.push("the advice") }
+  if tab.bounding_box(css(".approved .track")).width < 40.0 { found.push("the gauges") }
+  found.map(part => "{part} at {width} by {height}")
+}
+
+test "the controls, the gauges and the clerk's note fit each window, with every plea" {
+  set_time_limit(300s)
+  tab = start("Lantern Night")
+  tab.set_frame_rate(10)
+  tab.key_down("right")
+  var pleas = Set<Text>()
+  while pleas.size < proposals.all.size {
+    if tab.count(css(".distance")) == 0 { tab.press("r") }
+    plea = tab.texts(css(".plea"))[0]
+    if not pleas.has(plea) {
+      expect windows.flat_map(((width, height)) => misfits(tab, width, height)) == []
+      pleas.add(plea)
+    }
+
+    wait(1s)
+  }
 }
