@@ -45,7 +45,8 @@ test "Lantern Night can be paused on a small phone that's held sideways" {
 
 // These are phones and tablets each way up, and the narrowest window for each layout.
 const windows: [(Int, Int)] = [
-  (320, 568), (375, 667), (761, 1024), (480, 320), (568, 320), (667, 375), (600, 500), (1101, 700),
+  (320, 568), (375, 667), (761, 1024), (480, 320), (568, 320), (667, 375), (600, 500), (761, 400),
+  (1101, 700), (1201, 700),
 ]
 
 fn is_inside(inner: BoundingBox, outer: BoundingBox) -> Bool {
@@ -83,6 +84,9 @@ test "the controls, the gauges and the clerk's note fit each window, with every 
     if not pleas.has(plea) {
       expect windows.flat_map(((width, height)) => misfits(tab, width, height)) == []
       pleas.add(plea)
+
+      // A small street is quicker to draw.
+      tab.resize(320, 400)
     }
 
     wait(1s)

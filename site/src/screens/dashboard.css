@@ -21,7 +21,7 @@ p { margin: 0 }
 
 .note { position: relative; height: 6.3rem; padding: 0.55rem 1rem; border-radius: var(--radius); background: var(--cream); color: var(--ink) }
 .distance { position: absolute; right: 1rem; font-weight: bold }
-.asker { color: #6d5a62; font-size: 0.9em }
+.asker { padding-right: 2.6em; color: #6d5a62; font-size: 0.9em }
 .plea { margin-bottom: 0.2rem; font: bold 1.65em / 1.25 var(--font-heading); white-space: nowrap }
 
 .feet { display: grid; grid-template: 1fr 1fr / 1fr 1fr; gap: 0.5rem }
@@ -42,7 +42,7 @@ p { margin: 0 }
 .foot.walk { grid-area: 1 / 2 / 3; flex-direction: column; background: var(--gold); color: var(--ink) }
 .foot.held { translate: 0 4px; box-shadow: none; background: var(--cream); color: var(--ink) }
 
-@media (max-width: 1100px) {
+@media (max-width: 1200px) {
   .dashboard { grid-template-columns: 1fr 2fr 13rem; column-gap: 0.75rem; font-size: 0.8rem }
   .plea { font-size: 1.4em }
 }
@@ -54,5 +54,18 @@ p { margin: 0 }
 
 @media (max-width: 760px) and (orientation: portrait) {
   .dashboard { grid-template-columns: minmax(0, 1fr); font-size: 0.85rem }
+  .plea { font-size: min(1.4em, 4.8vw) }
   .feet { height: 6.5rem }
+}
+
+@media (max-width: 760px) and (orientation: landscape) {
+  .dashboard { grid-template-columns: 8.5rem minmax(0, 2fr) minmax(0, 1fr); column-gap: 0.5rem; padding-inline: 0.5rem; font-size: 0.75rem; line-height: 1.25 }
+  .note { height: 5.7rem; padding: 0.3rem 0.5rem }
+  .distance { right: 0.5rem }
+  .plea { font-size: 1.15em; white-space: normal }
+
+  /* The arrows are enough for a sidestep. */
+  .foot { white-space: normal }
+  .foot.up, .foot.down { gap: 0; font-size: 0 }
+  .foot :global(svg) { width: 1rem; height: 1rem }
 }

@@ -35,3 +35,10 @@ h1 { margin: 0; font: italic bold 1.4rem var(--font-heading); white-space: nowra
   .top-bar { grid-template-columns: 1fr auto }
   .progress { grid-area: 2 / 1 / 3 / 3 }
 }
+
+@media (max-width: 760px) and (orientation: landscape) {
+  .top-bar { column-gap: 0.5rem; padding-inline: 0.5rem }
+  h1 { font-size: 1.1rem }
+  .progress { gap: 0.2rem }
+  .progress li { width: min(1.65rem, 3.8vw) }
+}
