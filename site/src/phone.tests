@@ -1,5 +1,6 @@
 import test_tabs { BoundingBox, BrowserTab, css, open_tab, wait }
 import ./playing { start }
+import ./rules/proposal { Merit, Proposal }
 import ./rules/proposals
 
 with test_tabs
@@ -72,23 +73,29 @@ fn misfits(tab: BrowserTab, width: Int, height: Int) -> List<Text> {
   found.map(part => "{part} at {width} by {height}")
 }
 
-test "the controls, the gauges and the clerk's note fit each window, with every plea" {
+// The advice differs by merit, so these are the longest plea of each, and the longest name.
+fn wordiest_proposals() -> List<Proposal> {
+  by_plea = Merit.all.filter_map(merit => {
+    proposals.all.filter(it => it.merit == merit).max_by(it => it.plea.char_count())
+  })
+
+  by_plea + [proposals.all.max_by(it => it.petitioner.char_count()) else panic("there are none")]
+}
+
+test "the controls, the gauges and the clerk's note fit each window, with the longest texts" {
   set_time_limit(300s)
+  plea = each(wordiest_proposals()).plea
   tab = start("Lantern Night")
+  tab.resize(320, 400)  // A small street is quicker to draw.
   tab.set_frame_rate(10)
-  tab.key_down("right")
-  var pleas = Set<Text>()
-  while pleas.size < proposals.all.size {
-    if tab.count(css(".distance")) == 0 { tab.press("r") }
-    plea = tab.texts(css(".plea"))[0]
-    if not pleas.has(plea) {
-      expect windows.flat_map(((width, height)) => misfits(tab, width, height)) == []
-      pleas.add(plea)
 
-      // A small street is quicker to draw.
-      tab.resize(320, 400)
-    }
-
-    wait(1s)
+  // A placard's text has no spaces where its lines break.
+  while not tab.texts(css(".placard")).any(it => it.replace(" ", "") == plea.replace(" ", "")) {
+    tab.press("r")
   }
+
+  tab.key_down("right")
+  while tab.texts(css(".plea")) != [plea] { wait(1s) }
+
+  expect windows.flat_map(((width, height)) => misfits(tab, width, height)) == []
 }
