@@ -101,8 +101,18 @@ pub fn Parade.tick(edit self, controls: Controls) {
   spec is_clear_of_band = old @band.gap >= old @band.pace
   claim if is_bumping and is_clear_of_band { @walker.speed == 0 }
 
-  // Nothing else comes between the keys and his feet.
+  // Only a goose or the band comes between the keys and his feet.
   claim if not is_bumping and is_clear_of_band { @walker == (old @walker).after(controls) }
+
+  // Even then he can sidestep, and his speeds are what his feet really did.
+  spec standing = Walker { across: old @walker.across, side_speed: old @walker.side_speed }
+  claim @walker.across == standing.after(controls).across
+  claim @walker.across - old @walker.across == @walker.side_speed
+  claim @walker.distance - old @walker.distance == @walker.speed
+
+  // The band never slows him. It pushes only while it touches him, and no faster than it marches.
+  spec own_speed = if is_bumping { 0 } else { (old @walker).after(controls).speed }
+  claim @walker.speed == own_speed or (own_speed < @walker.speed <= @band.pace and @band.gap == 0)
 
   // The band always gains ground and never passes him, so a parade can't get stuck.
   claim if 0 < old @walker.distance < @length {

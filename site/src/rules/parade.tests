@@ -1,3 +1,4 @@
+import ./day { Day }
 import ./head { Answer }
 import ./samples { hold, petition_at, quiet_parade, stand, swerve_up, walk, walk_to }
 
@@ -75,4 +76,31 @@ test "the band waits for the first step, and then shoves a dawdler to the town h
   parade.tick(walk)
   hold(edit parade, stand, 20s)
   expect parade.is_over() and parade.band.shoves == 1 and parade.walker.speed == 0
+}
+
+// He takes one step, and stands until the band is pushing him.
+fn pushed_along(day: Day) -> Parade {
+  var parade = Parade([petition_at(50)], [], day.band_pace)
+  parade.tick(walk)
+  while not parade.band.is_shoving() { parade.tick(stand) }
+
+  parade
+}
+
+test "being walked into counts as a nod only on Lantern Night, when the band is quickest" {
+  day = each(Day.all)
+  var parade = pushed_along(day)
+  hold(edit parade, stand, 500ms)
+  expect parade.head.answer() == if day == :lanterns { :approved } else { :undecided }
+}
+
+test "a mayor who's being pushed can still sidestep, or pull ahead and stop short" {
+  var swerving = pushed_along(each(Day.all))
+  hold(edit swerving, stand, 10s)
+  var stopping = copy swerving
+  hold(edit swerving, Controls { sidestep: each(:up, :down) }, 400ms)
+  hold(edit swerving, stand, 500ms)
+  hold(edit stopping, walk, 600ms)
+  hold(edit stopping, stand, 500ms)
+  expect swerving.head.answer() == :rejected and stopping.head.answer() == :approved
 }
