@@ -29,10 +29,19 @@ pub fn Head.after(self, jolt: Jolt) -> Head {
     result.shake.energy() < @shake.energy() or result.shake == Spring {}
   }
 
+  // It goes on long after its cause. Only a jolt along its own axis can disturb it, and then by no
+  // more than that jolt's worth.
+  claim is_within(result.nod, @nod.after(:nod, 0), jolt.forward.abs() * nod_leverage)
+  claim is_within(result.shake, @shake.after(:shake, 0), jolt.sideways.abs() * shake_leverage)
+
   Head {
     nod: @nod.after(:nod, -jolt.forward * nod_leverage),
     shake: @shake.after(:shake, -jolt.sideways * shake_leverage),
   }
+}
+
+spec fn is_within(swing: Spring, left_alone: Spring, push: Int) -> Bool {
+  swing.bend == left_alone.bend and (swing.momentum - left_alone.momentum).abs() <= push
 }
 
 // An exact tie is a refusal, since that leaves the town as it was.
