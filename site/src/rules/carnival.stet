@@ -2,7 +2,7 @@
 import ./day { Day }
 import ./head { Head }
 import ./newspaper { Newspaper, is_report_of }
-import ./parade { Parade }
+import ./parade { Parade, hears_only_in_passing }
 import ./postbag { Postbag }
 import ./units { ticks_per_second }
 import ./walker { Controls, Walker }
@@ -43,10 +43,15 @@ pub fn Carnival.start(edit self, day: Day) {
 }
 
 pub fn Carnival.pause(edit self) {
+  // Leaving the window calls this on every screen, and mustn't take the paper away.
+  claim @phase == if old @phase is :marching { :paused } else { old @phase }
+
   if @phase is :marching { @phase = :paused }
 }
 
 pub fn Carnival.resume(edit self) {
+  claim @phase == if old @phase is :paused { :marching } else { old @phase }
+
   if @phase is :paused { @phase = :marching }
 }
 
@@ -74,6 +79,9 @@ pub fn Carnival.tick(edit self, held: Controls) {
   } else {
     @parade.head == (old @parade.head).after(@parade.walker.jolt_since(old @parade.walker))
   }
+
+  // Nothing that's done beside the parade's own tick can change a decision.
+  claim hears_only_in_passing(old @parade, @parade)
 
   // The keys are obeyed as far as the town hall, and ignored during the bow.
   claim before Parade.tick(parade, controls) {

@@ -24,8 +24,17 @@ pub type Parade {
     (petition.heard is not none) == (petition.at <= @walker.distance)
   }
   claim every petition in @petitions { petition.at <= @length }
-  // Any method that's added beside `tick` can move the head only as `tick` does.
+  // Any method that's added beside `tick` can move the head, or decide, only as `tick` does.
   claim every method { @head == (old @head).after(@walker.jolt_since(old @walker)) }
+  claim every method { hears_only_in_passing(old self, self) }
+
+// A petition keeps the head of the tick in which it's passed, and nothing else ever changes it.
+pub spec fn hears_only_in_passing(earlier: Parade, later: Parade) -> Bool {
+  later.petitions.size == earlier.petitions.size and every i, before in earlier.petitions {
+    is_passed = earlier.walker.distance < before.at <= later.walker.distance
+    later.petitions[i] == if is_passed { Petition { ..before, heard: later.head } } else { before }
+  }
+}
 
 pub fn Parade.new(petitions: [Petition], geese: [Goose], band_pace: Pace) -> Parade {
   // Each petition keeps its proposal and its place, and starts out unheard.
@@ -86,14 +95,6 @@ pub fn Parade.tick(edit self, controls: Controls) {
   claim if old @head.shake.energy() == 0 {
     swerve = @walker.side_speed - old @walker.side_speed
     swerve == 0 or @head.shake.momentum * swerve < 0
-  }
-
-  // A petition keeps the head of the tick in which it's passed, and nothing else ever changes it.
-  claim @petitions.size == old @petitions.size
-  claim every i in 0..@petitions.size {
-    before = (old @petitions)[i]
-    is_passed = old @walker.distance < before.at <= @walker.distance
-    @petitions[i] == if is_passed { Petition { ..before, heard: @head } } else { before }
   }
 
   // A goose that he bumps stops him dead, unless the band is pushing him.
