@@ -1,4 +1,4 @@
-import test_tabs { BrowserTab, css, wait }
+import test_tabs { BoundingBox, BrowserTab, css, wait }
 import ../playing { start }
 
 with test_tabs
@@ -38,4 +38,24 @@ test "after a sidestep, the nose goes from side to side and not up and down" {
   wait(1s)
   (across, down) = nose_travel(tab)
   expect across > 70 and down == 0
+}
+
+fn pixels_between(a: BoundingBox, b: BoundingBox) -> F64 { (a.x - b.x).abs() + (a.y - b.y).abs() }
+
+// The claim on Stage can't see a key that reaches the drawing by way of a var or a style.
+test "no key moves the drawn head before his feet have had time to swing it" {
+  set_time_limit(120s)
+  tab = start("Market Day")
+  at_rest = tab.bounding_box(css(".nose"))
+  for key in "right left up down shift a b c d e f g h i j k l n o q s t u v w x y z".split(' ') {
+    tab.key_down(key)
+    wait(20ms)
+    expect pixels_between(tab.bounding_box(css(".nose")), at_rest) < 3.0
+    tab.key_up(key)
+    tab.press("r")
+  }
+
+  tab.key_down("up")
+  wait(200ms)
+  expect pixels_between(tab.bounding_box(css(".nose")), at_rest) > 20.0
 }
