@@ -74,6 +74,24 @@ test "setting off 2 seconds after a stop can cancel what's left of the nod" {
   expect after_stop(2s) == :undecided and after_stop(2500ms) == :approved
 }
 
+// Whether the head is nodding in every tick of the second that it takes to get back to full speed.
+fn nods_throughout_setting_off(stop: Duration) -> Bool {
+  var figure = Figure { walker: Walker { speed: top_speed } }
+  figure.hold(stand, stop)
+  for _ in 0..240 {
+    figure.hold(walk, 5ms)
+    if figure.head.answer() != :approved { return false }
+  }
+
+  true
+}
+
+test "a stop of up to 1.7 seconds counts wherever the line is, and a longer one may not" {
+  for time in times(100ms, 1700ms) { expect nods_throughout_setting_off(time) }
+
+  for time in times(1800ms, 2200ms) { expect not nods_throughout_setting_off(time) }
+}
+
 fn after_short_walk(time: Duration) -> Answer {
   var figure = Figure {}
   figure.hold(walk, time)
