@@ -10,7 +10,7 @@ A game in a web page. You are the legs inside a giant papier-mache mayor, whose 
 | Say nothing to a trap | Walk evenly, or cancel the wobble with a well-timed step |
 | Pause, restart or mute | Press P or Escape, R, or M |
 
-The buttons under the street do the same for a mouse or two thumbs. The browser remembers your best ratings.
+The buttons under the street do the same for a mouse or two thumbs. A key that's held through a pause stays held, unless you leave the window. The browser remembers your best ratings, from the moment that he reaches the town hall.
 
 It's written in Stet, whose pages are experimental, and has only been tried in Chromium.
 
@@ -18,6 +18,15 @@ It's written in Stet, whose pages are experimental, and has only been tried in C
     stet test           # runs the tests, some of them in Chromium
     stet prove          # proves the claims
     stet release        # writes the site to site/dist
+
+## Questions for the owner
+
+The brief doesn't settle these, so each is as it was first built.
+
+- **Should the parade wait for a move after a pause?** It goes on at once. So unless the key is already held, he brakes and nods, and a thumb can't be on "Hold to walk" while it taps "March on". The alternative is to stay frozen until the first move.
+- **Should following the clerk's advice always work?** A move can cancel its own wobble, as a stop of about 2 s or a sidestep of about 0.8 s does, and the petition is then undecided. The alternatives are to warn of that in the advice, or to retune the springs.
+- **Should the band be able to pass a law?** On Lantern Night, being walked into from a standstill jolts him enough to count as a nod. On the other days it doesn't. The alternative is a gentler push.
+- **Should starting over during the bow skip the paper?** It does, and so does going back to the poster. The rating is kept. The alternative is to show the paper first.
 
 ## The rules
 
@@ -27,11 +36,12 @@ These are **proved**, for every call that returns.
 - **A swing's width is measured fairly.** It counts bend and momentum alike, and the neck can't bend beyond it in the next tick. Its percentage is that width, rounded down and at most 100, and never contradicts the answer.
 - **Braking makes a nod.** Any braking throws a resting head forward. A full stop from full speed, going straight, leaves a nearly still head nodding, whatever wobble it had. That needs a clear road: the band 35 cm behind, and no goose in the next 105.
 - **Swerving makes a shake.** Any swerve sets a resting head moving sideways. A twelfth of a second into a sidestep, a nearly still head is shaking. That needs a clear road, 10 cm of room, a shake that was under 10%, and a mayor who was standing or going straight at full speed. What's left of either move by the time he reaches a line is only tested.
+- **A swing goes on long after its cause.** Left alone, one of 1% to 100% keeps at least 99.7% of its energy in each tick, of which there are 240 a second. A swerve can't disturb a nod, nor a change of pace a shake.
 - **A petition is answered as he passes it,** from the head as it is in that tick. It's never answered sooner, and no later tick changes it. A new parade has each petition that it was given, in its place and unheard, and a still head.
 - **The newspaper lists every petition exactly once,** with that answer and its headline, and has no other stories. It can be printed exactly when the parade is over. The paper that the game holds for reading is always of the parade that was just walked, and no screen can make up another. Approval is 100% exactly when every answer was wise.
-- **The keys never move the head directly.** Its next state depends only on its last, and on the change in the walker's speed. A nod can't grow without a change of pace, nor a shake without a swerve, and a swing that's left alone dies down. Only the frame loop can run a tick, so no handler can swing the head, and the drawing of the street can't see the keys. No claim stops game.stet from putting back an earlier copy of the whole game.
-- **The keys don't steer him during the bow,** and a tick changes nothing during a pause.
-- **A goose stops him dead** if it's standing up to 70 cm ahead and less than 34 to either side, unless the band is pushing him. Clear of both, he walks just as he would on an empty road.
+- **The keys never move the head directly.** Its next state depends only on its last, and on the change in the walker's speed, which is always what his feet really did. A nod can't grow without a change of pace, nor a shake without a swerve, and a swing that's left alone dies down. Only the frame loop can run a tick, so no handler can swing the head, and the drawing of the street never asks which keys are held. No claim stops game.stet from passing that on in a var, or from putting back an earlier copy of the whole game.
+- **The keys don't steer him during the bow,** and a tick changes nothing during a pause. Pausing and resuming do nothing on the poster or the paper.
+- **A goose stops him dead** if it's standing up to 70 cm ahead and less than 34 to either side, unless the band is pushing him. Clear of both, he walks just as he would on an empty road. Neither hinders a sidestep. The band never slows him, and pushes only while it touches him, at no more than its own pace.
 - **A parade can't get stuck.** From his first step to the town hall, the band gains at least its pace in every tick, and never passes him.
 
 These are **only tested**.
@@ -41,7 +51,8 @@ These are **only tested**.
 - The frame loop: he walks at the same pace at 10, 50 and 144 frames a second, and a stall moves him on by only a tenth of a second. The paper comes out after the bow.
 - Ratings under 100%, the stars, and the order of the stories.
 - What the page draws from the rules, since no claim can say what a view shows: the head, the gauges, the lines, the stamps and the printed front page.
-- Which key or button makes which move, and pausing and saving.
+- That no key moves the drawn head by itself, and that the street's screen fits windows down to 320 by 568 and 480 by 320.
+- Which key or button makes which move, what's held after a pause, and saving.
 
 Overflow, as of the distance walked or the count of ticks, is **checked at run time**. No parade comes near it.
 
@@ -64,6 +75,8 @@ A move jolts the head as it starts and again as it ends, so it can cancel its ow
 | A sidestep of 0.75 to 0.85 s, about as long as one shake, with 85 cm or more of room | nearly still |
 | A longer one with 85 to 100 cm of room, since the curb ends it at that time | nearly still |
 | A sidestep of 0.05 s or less, or with 10 cm or less of room | nearly still |
+
+Wherever the line is in the second that he takes to set off again, a stop of 0.1 to 1.7 s counts. One of 1.8 to 2.2 s leaves the head nearly still for part of that second.
 
 Room is the distance to the curb that he's stepping toward, and the road is 132 cm wide.
 
