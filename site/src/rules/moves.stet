@@ -42,7 +42,12 @@ pub fn stop_short(edit parade: Parade) {
 
     spec from_rest = pushed_from_rest(:nod, stop_push, tick)
     proof same_push_keeps_close(parade.head.nod, from_rest, :nod, stop_push, energy_at(20))
+    spec pushed = parade.head.nod.after(:nod, stop_push)
     tick_in_the_clear(edit parade, Controls {}, stop_ticks - tick)
+
+    // The proof is much quicker for being told that the tick gave this push.
+    prove parade.head.nod == pushed
+    prove pushed_from_rest(:nod, stop_push, tick + 1) == from_rest.after(:nod, stop_push)
   }
 
   prove is_stop_wide
