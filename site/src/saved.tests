@@ -1,4 +1,4 @@
-import test_tabs { css, open_tab, wait }
+import test_tabs { css, open_blank_tab, open_tab, wait }
 import ./playing { choose, faultless_market_day, pass_petitions, patchy_market_day, play, start }
 
 with test_tabs
@@ -96,4 +96,15 @@ test "the rehearsal earns no rating, though it walks past the town hall" {
   tab.set_frame_rate(10)
   wait(15s)
   expect tab.texts(css(".best")) == ["Play", "Play", "Play"]
+}
+
+test "ratings that were saved earlier are read back, and damaged ones are passed over" {
+  (text, best) = each(
+    (`{"best_approval":{"lanterns":81,"gone":3,"market":0}}`, ["☆☆☆ 0%", "Play", "★★☆ 81%"]),
+    (`{"best_approval":{"lanterns":8`, ["Play", "Play", "Play"]),
+  )
+  tab = open_blank_tab()
+  tab.store(:local, "records", text)
+  tab.visit("/")
+  expect tab.texts(css(".best")).join(", ") == best.join(", ")
 }
