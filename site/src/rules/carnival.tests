@@ -30,3 +30,26 @@ test "the rehearsal can't be resumed as a parade, or get a paper" {
   carnival.go_to_press()
   expect carnival.phase is :choosing
 }
+
+// Every seven seconds, he stops once and sidesteps once each way.
+table fidget(quarter_second: Int) -> Controls {
+  6 or 7 => Controls {}
+  13     => Controls { is_walking: true, sidestep: :up }
+  22     => Controls { is_walking: true, sidestep: :down }
+  else   => walk
+}
+
+// These were recorded from the game, so they only show that nothing has retuned it.
+test "a parade that's never paused gives the answers and the rating that it always has" {
+  (day, initials, rating) = each(
+    (Day.market, "rrrrar", 33),
+    (Day.goose_fair, "rarrarar", 25),
+    (Day.lanterns, "rrrrrararra", 45),
+  )
+  var carnival = Carnival(1)
+  carnival.start(day)
+  while not carnival.parade.is_over() { carnival.tick(fidget(carnival.parade.ticks / 60 % 28)) }
+
+  expect carnival.parade.petitions.filter_map(it => it.answer()?.name[..1]).join("") == initials
+  expect carnival.approval() == rating
+}
