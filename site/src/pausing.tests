@@ -1,4 +1,4 @@
-import test_tabs { css, wait }
+import test_tabs { BrowserTab, css, wait }
 import ./playing { choose, start }
 
 with test_tabs
@@ -72,4 +72,39 @@ test "a button that's let go during a pause, or left behind on the street, isn't
   tab.pointer_up()
   if leaves_street { choose(tab, "Market Day") } else { tab.click("March on") }
   expect tab.count(css(".held")) == 0
+}
+
+fn hold_button(tab: BrowserTab, label: Str) {
+  tab.hover(label)
+  tab.pointer_down()
+}
+
+test "letting go of the button to click March on doesn't make him approve the next petition" {
+  set_time_limit(120s)
+  tab = start("Market Day")
+  hold_button(tab, "Hold to walk")
+  wait(4s)
+  tab.press("p")
+  readings = tab.texts(css(".reading"))
+  tab.pointer_up()
+  tab.click("March on")
+  wait(10s)
+  expect tab.texts(css(".distance")) == ["2 m"] and tab.texts(css(".reading")) == readings
+  hold_button(tab, "Hold to walk")
+  wait(3s)
+  expect tab.texts(css(".stamp")) == ["Undecided"]
+}
+
+test "coming back to the window with the key up doesn't make him approve the next petition" {
+  tab = start("Market Day")
+  tab.key_down("right")
+  wait(4s)
+  tab.hide()
+  tab.show()
+  tab.key_up("right")
+  tab.click("March on")
+  wait(500ms)
+  tab.key_down("right")
+  wait(3s)
+  expect tab.texts(css(".stamp")) == ["Undecided"]
 }
