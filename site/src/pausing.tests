@@ -1,5 +1,6 @@
 import test_tabs { BrowserTab, css, wait }
 import ./playing { choose, start }
+import ./rules/walker { Sidestep }
 
 with test_tabs
 
@@ -107,4 +108,71 @@ test "coming back to the window with the key up doesn't make him approve the nex
   tab.key_down("right")
   wait(3s)
   expect tab.texts(css(".stamp")) == ["Undecided"]
+}
+
+type Tenths = Int where 1 <= it <= 20
+data Leg { is_walking: Bool, sidestep: Sidestep, tenths: Tenths }
+type Legs = List<Leg> where it.size <= 3
+
+fn keys_for(is_walking: Bool, sidestep: Sidestep) -> List<Text> {
+  var keys = List<Text>()
+  if is_walking { keys.push("right") }
+  if sidestep != :straight { keys.push(sidestep.name) }
+  keys
+}
+
+type Interruption = by_key | by_button | by_leaving
+
+// Plays the legs, and then walks on with one sidestep held. Returns how wide each
+// swing was at each petition, and the rating, as the paper prints them.
+fn evidence(
+  tab: BrowserTab,
+  legs: Legs,
+  last_sidestep: Sidestep,
+  interruption: Interruption?,
+) -> List<Text> {
+  wait(200ms)
+  var held = List<Text>()
+  for leg in legs {
+    for key in held { tab.key_up(key) }
+    held = keys_for(leg.is_walking, leg.sidestep)
+    for key in held { tab.key_down(key) }
+    wait(100ms * leg.tenths)
+  }
+
+  match interruption {
+    none => {}
+    some(:by_key) => tab.press("p")
+    some(:by_button) => tab.click("Pause")
+    some(:by_leaving) => {
+      tab.hide()
+      tab.show()
+    }
+  }
+
+  for key in held { tab.key_up(key) }
+  if interruption is some(way) {
+    wait(1m)
+    if way == :by_key { tab.press("p") } else { tab.click("March on") }
+    wait(3s)
+  }
+
+  for key in keys_for(true, last_sidestep) { tab.key_down(key) }
+  wait(45s)
+  for key in keys_for(true, last_sidestep) { tab.key_up(key) }
+  tab.texts(css(".story .evidence, .approval"))
+}
+
+test "every answer is what it would have been without the pause" (
+  legs: Legs,
+  last_sidestep: Sidestep,
+  interruption: Interruption,
+) {
+  set_time_limit(300s)
+  tab = start("Goose Fair")
+  tab.set_frame_rate(10)
+  tab.press("r")
+  unpaused = evidence(tab, legs, last_sidestep, none)
+  tab.click("Walk it again")
+  expect unpaused.size == 9 and evidence(tab, legs, last_sidestep, interruption) == unpaused
 }

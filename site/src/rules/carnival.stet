@@ -21,6 +21,10 @@ pub type Carnival {
   // Only a tick or a fresh start changes the parade, and so the head or a decision.
   claim every method except [tick, start, go_to_poster] { @parade == old @parade }
   claim every method except [start] { @day == old @day }
+  // The end of a pause never sets him marching toward a petition by itself.
+  claim every method except [start] {
+    if @phase is :marching and not @parade.is_over() { old @phase is :marching }
+  }
 
 pub fn Carnival.new(seed: Int) -> Carnival {
   claim is_fresh(result.parade)
