@@ -23,7 +23,6 @@ It's written in Stet, whose pages are experimental, and has only been tried in C
 
 The brief doesn't settle these, so each is as it was first built.
 
-- **Should the parade wait for a move after a pause?** It goes on at once. So unless the key is already held, he brakes and nods, and a thumb can't be on "Hold to walk" while it taps "March on". The alternative is to stay frozen until the first move.
 - **Should following the clerk's advice always work?** A move can cancel its own wobble, as a stop of about 2 s or a sidestep of about 0.8 s does, and the petition is then undecided. The alternatives are to warn of that in the advice, or to retune the springs.
 - **Should the band be able to pass a law?** On Lantern Night, being walked into from a standstill jolts him enough to count as a nod. On the other days it doesn't. The alternative is a gentler push.
 - **Should starting over during the bow skip the paper?** It does, and so does going back to the poster. The rating is kept. The alternative is to show the paper first.
@@ -57,6 +56,16 @@ These are **only tested**.
 Overflow, as of the distance walked or the count of ticks, is **checked at run time**. No parade comes near it.
 
 A test checks that the sound plays without an error, but nobody has listened to it.
+
+## Pausing
+
+A pause changes no answer, so long as you go on with the moves that you held before it.
+
+- **After a pause, the parade waits for a move.** The street stands still in plain view, the band stops playing, and a prompt says how to go on. The first key or button that walks or sidesteps sets it going from just where it was. If one is already held as the pause ends, there's no wait.
+- Any such key ends the wait, even a tap. So going on with only a sidestep makes a mayor who was walking brake, and one who was standing needs a tap to go on at all.
+- It waits before his first step too, since a sidestep may have set his head going, but only the prompt to set off shows.
+- It doesn't wait during the bow, and the paper comes out by itself.
+- While it waits, pausing, leaving the window, restarting and muting work as they do while he walks. A restart ends the wait.
 
 ## Which moves count
 

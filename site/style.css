@@ -59,6 +59,9 @@ kbd { padding: 0 0.35em; border: 2px solid var(--ink); border-bottom-width: 4px;
   text-align: center;
 }
 
+/* This one stays above the road, where it can't hide a goose or a line. */
+.prompt.go-on { inset: auto auto 33% 52%; max-width: min(46%, 13em); padding: 0.3em 0.5em; line-height: 1.15 }
+
 .prompt small { display: block; margin-top: 0.3em; color: inherit; font-size: 0.8em; font-weight: normal }
 
 dialog { border: 3px solid var(--ink); background: var(--cream); color: var(--ink) }
@@ -73,6 +76,7 @@ dialog h2 { font: italic bold 1.5rem var(--font-heading) }
 
 @media (prefers-reduced-motion: no-preference) {
   .hopping { animation: hop 280ms ease-out infinite alternate }
+  .waiting .hopping { animation-play-state: paused }
 }
 
 @keyframes hop { to { transform: translateY(-9px) } }

@@ -20,6 +20,9 @@ claim never uses Carnival.tick except [game.march]
 claim never uses Parade.tick except [Carnival.tick]
 claim never uses Spring.after except [Parade.tick]
 
+// No handler can end the wait after a pause, short of starting over or leaving. Only a move does.
+claim never uses Carnival.go_on except [game.go_on]
+
 // No screen can make up a parade or a paper of its own.
 claim never uses Parade.new except [Carnival.new, Carnival.start, Carnival.go_to_poster]
 claim never uses newspaper.print except [Carnival.go_to_press, Carnival.approval]
@@ -36,7 +39,7 @@ const commands: List<Command<Shortcut>> = [
 var listener = shortcuts.Listener()
 
 fn press_key(event: KeyEvent) {
-  if game.phase is not :marching | :paused { return }
+  if game.phase is not :marching | :paused | :waiting { return }
 
   // Moves come first, since on some layouts the key for a sidestep types R.
   if input.press_key(event) { return }
@@ -55,7 +58,7 @@ view Page() {
   <main class="light" on.keydown={press_key(event)} on.keyup={input.release_key(event)}>
     match game.phase {
       :choosing => <div class="lobby"><Stage/><Poster/></div>
-      :marching | :paused => <Street/>
+      :marching | :paused | :waiting => <Street/>
       :reading(paper) => <MorningAfter paper={paper}/>
     }
   </main>
@@ -75,11 +78,16 @@ view Stage() {
   // No drawing can tilt the head by looking at the keys.
   claim never uses input.is_held
 
-  <div class="stage">
+  <div class="stage" class.waiting={game.phase is :waiting}>
     <Scene parade={game.parade} day={game.day}/>
     if game.is_at_town_hall { <Confetti/> }
-    if game.phase is :marching and game.parade.walker.distance == 0 {
+    if game.phase is :marching | :waiting and game.parade.walker.distance == 0 {
       <p class="prompt">"Hold " <kbd>"→"</kbd> " to set off" <small>"Let go to stop"</small></p>
+    } else if game.phase is :waiting {
+      <p class="prompt go-on" role="status">
+        "Hold " <kbd>"→"</kbd> " to go on"
+        <small>"or any key or button that walks or sidesteps"</small>
+      </p>
     }
   </div>
 }

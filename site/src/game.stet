@@ -21,10 +21,18 @@ pub live parade = @carnival.parade
 
 pub fn start(chosen: Day) { @carnival.start(chosen) }
 
-// What's held stays held, or he'd brake as soon as the pause ended, and so nod.
+// What's held stays held, so that he can go on at once.
 pub fn pause() { @carnival.pause() }
 
 pub fn resume() { @carnival.resume() }
+
+// Going on with nothing held would make him brake, and so nod. If a move is held as the pause ends,
+// this runs before the wait can be drawn.
+task go_on {
+  run while @phase is :waiting and input.is_any_held
+
+  @carnival.go_on()
+}
 
 pub fn go_to_poster() {
   // The buttons are about to go, and can't then report a finger that's lifted.

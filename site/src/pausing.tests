@@ -1,5 +1,5 @@
 import test_tabs { BrowserTab, css, wait }
-import ./playing { choose, start }
+import ./playing { choose, prompt, start }
 import ./rules/walker { Sidestep }
 
 with test_tabs
@@ -90,10 +90,11 @@ test "letting go of the button to click March on doesn't make him approve the ne
   tab.pointer_up()
   tab.click("March on")
   wait(10s)
+  expect prompt(tab) == :go_on
   expect tab.texts(css(".distance")) == ["2 m"] and tab.texts(css(".reading")) == readings
   hold_button(tab, "Hold to walk")
   wait(3s)
-  expect tab.texts(css(".stamp")) == ["Undecided"]
+  expect prompt(tab) is none and tab.texts(css(".stamp")) == ["Undecided"]
 }
 
 test "coming back to the window with the key up doesn't make him approve the next petition" {
@@ -110,34 +111,99 @@ test "coming back to the window with the key up doesn't make him approve the nex
   expect tab.texts(css(".stamp")) == ["Undecided"]
 }
 
-type Tenths = Int where 1 <= it <= 20
-data Leg { is_walking: Bool, sidestep: Sidestep, tenths: Tenths }
-type Legs = List<Leg> where it.size <= 3
+test "there's no wait if the key is still held" {
+  tab = start("Market Day")
+  tab.key_down("right")
+  wait(4s)
+  always(() => prompt(tab) is none, () => pause_and_resume(tab))
+  wait(3s)
+  expect tab.texts(css(".stamp")) == ["Undecided"]
+}
 
-fn keys_for(is_walking: Bool, sidestep: Sidestep) -> List<Text> {
+fn pause_and_resume(tab: BrowserTab) {
+  tab.press("p")
+  tab.press("p")
+}
+
+// Walks for 4 seconds, and lets go during a pause.
+fn start_waiting() -> BrowserTab {
+  tab = start("Market Day")
+  tab.set_frame_rate(10)
+  tab.key_down("right")
+  wait(4s)
+  tab.press("p")
+  tab.key_up("right")
+  tab.press("p")
+  expect prompt(tab) == :go_on
+  tab
+}
+
+test "a parade that's waiting can be muted, paused and started over" {
+  tab = start_waiting()
+  tab.press("m")
+  expect tab.is_visible("Mute") and prompt(tab) == :go_on
+  tab.press("m")
+  tab.press("p")
+  expect tab.is_visible("March on")
+  tab.press("p")
+  tab.press("r")
+  expect tab.attribute(css(".road"), "transform") == "translate(190.0 0)"
+    and prompt(tab) == :set_off
+}
+
+test "each button ends the wait, even if it's let go within the frame" {
+  set_time_limit(120s)
+  tab = start_waiting()
+  hold_button(tab, each("Hold to walk", "Sidestep up", "Sidestep down"))
+  tab.pointer_up()
+  wait(500ms)
+  expect prompt(tab) is none and tab.texts(css(".gauges .tag")) == ["nodding"]
+}
+
+// A test's browser doesn't play CSS animations, so this only sees the class that holds them still.
+test "the band stops hopping during the wait" {
+  tab = start_waiting()
+  expect tab.count(css(".waiting .band .hopping")) == 6
+  tab.key_down("right")
+  expect tab.count(css(".waiting")) == 0
+}
+
+test "the paper comes out by itself after a pause during the bow" {
+  set_time_limit(120s)
+  tab = start("Market Day")
+  tab.set_frame_rate(10)
+  tab.key_down("right")
+  while tab.count(css(".confetti")) == 0 { wait(100ms) }
+
+  tab.key_up("right")
+  pause_and_resume(tab)
+  expect prompt(tab) is none
+  wait(3s)
+  expect tab.texts(css(".story .tag")) == List.filled(6, "Undecided")
+  expect tab.texts(css(".approval")) == ["40%"]
+}
+
+data Leg { time: Duration, is_walking: Bool = true, sidestep: Sidestep = :straight }
+
+fn Leg.keys(self) -> List<Text> {
   var keys = List<Text>()
-  if is_walking { keys.push("right") }
-  if sidestep != :straight { keys.push(sidestep.name) }
+  if @is_walking { keys.push("right") }
+  if @sidestep != :straight { keys.push(@sidestep.name) }
   keys
 }
 
 type Interruption = by_key | by_button | by_leaving
 
-// Plays the legs, and then walks on with one sidestep held. Returns how wide each
+// Plays the legs, and then walks on with the last one's keys held. Returns how wide each
 // swing was at each petition, and the rating, as the paper prints them.
-fn evidence(
-  tab: BrowserTab,
-  legs: Legs,
-  last_sidestep: Sidestep,
-  interruption: Interruption?,
-) -> List<Text> {
+fn evidence(tab: BrowserTab, legs: [Leg], interruption: Interruption?) -> List<Text> {
   wait(200ms)
   var held = List<Text>()
   for leg in legs {
     for key in held { tab.key_up(key) }
-    held = keys_for(leg.is_walking, leg.sidestep)
+    held = leg.keys()
     for key in held { tab.key_down(key) }
-    wait(100ms * leg.tenths)
+    wait(leg.time)
   }
 
   match interruption {
@@ -157,22 +223,38 @@ fn evidence(
     wait(3s)
   }
 
-  for key in keys_for(true, last_sidestep) { tab.key_down(key) }
+  if not held.has("right") { held.push("right") }
+  for key in held { tab.key_down(key) }
   wait(45s)
-  for key in keys_for(true, last_sidestep) { tab.key_up(key) }
+  for key in held { tab.key_up(key) }
   tab.texts(css(".story .evidence, .approval"))
 }
 
-test "every answer is what it would have been without the pause" (
-  legs: Legs,
-  last_sidestep: Sidestep,
-  interruption: Interruption,
-) {
-  set_time_limit(300s)
+type Juncture =
+  | before_first_step
+  | setting_off
+  | sidestepping
+  | braking
+  | after_goose
+  | being_pushed
+
+table legs_until(juncture: Juncture) -> List<Leg> {
+  :before_first_step => [Leg { time: 100ms, is_walking: false, sidestep: :up }]
+  :setting_off       => [Leg { time: 500ms }]
+  :sidestepping      => [Leg { time: 2s }, Leg { time: 200ms, sidestep: :down }]
+  :braking           => [Leg { time: 2s }, Leg { time: 100ms, is_walking: false }]
+  :after_goose       => [Leg { time: 4200ms }]
+  :being_pushed      => [Leg { time: 300ms }, Leg { time: 5s, is_walking: false }]
+}
+
+test "every answer is what it would have been without the pause" {
+  set_time_limit(120s)
+  legs = legs_until(each(Juncture.all))
+  interruption = each(Interruption.all)
   tab = start("Goose Fair")
   tab.set_frame_rate(10)
   tab.press("r")
-  unpaused = evidence(tab, legs, last_sidestep, none)
+  unpaused = evidence(tab, legs, none)
   tab.click("Walk it again")
-  expect unpaused.size == 9 and evidence(tab, legs, last_sidestep, interruption) == unpaused
+  expect unpaused.size == 9 and evidence(tab, legs, interruption) == unpaused
 }

@@ -27,6 +27,23 @@ test "a touch that the phone cancels lets go of its button" {
   expect tab.count(css(".held")) == 0
 }
 
+test "one thumb can tap March on, and then walk on from where he was" {
+  set_time_limit(120s)
+  tab = start("Market Day")
+  tab.resize(375, 667)
+  tab.set_frame_rate(10)
+  tab.finger_down("Hold to walk", 10.0, 10.0)
+  wait(4s)
+  tab.press("p")
+  tab.finger_up()
+  tab.tap("March on")
+  wait(1s)
+  expect tab.count(css(".prompt")) == 1
+  tab.finger_down("Hold to walk", 10.0, 10.0)
+  wait(3s)
+  expect tab.count(css(".prompt")) == 0 and tab.texts(css(".stamp")) == ["Undecided"]
+}
+
 test "the poster and the street fit a small screen" {
   set_time_limit(120s)
   tab = open_tab("/")
@@ -71,6 +88,23 @@ fn misfits(tab: BrowserTab, width: Int, height: Int) -> List<Text> {
   if not is_inside(tab.bounding_box(css(".advice")), note) { found.push("the advice") }
   if tab.bounding_box(css(".approved .track")).width < 40.0 { found.push("the gauges") }
   found.map(part => "{part} at {width} by {height}")
+}
+
+test "the prompt to go on fits each window, and hides neither the mayor nor the road" {
+  set_time_limit(120s)
+  tab = start("Market Day")
+  tab.key_down("right")
+  wait(200ms)
+  tab.press("p")
+  tab.key_up("right")
+  tab.press("p")
+  for (width, height) in windows {
+    tab.resize(width, height)
+    prompt = tab.bounding_box(css(".prompt"))
+    expect is_inside(prompt, tab.bounding_box(css(".stage")))
+    expect not prompt.overlaps(tab.bounding_box(css(".mayor")))
+    expect prompt.y + prompt.height < tab.bounding_boxes(css(".chalk"))[0].y
+  }
 }
 
 // The advice differs by merit, so these are the longest plea of each, and the longest name.

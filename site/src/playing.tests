@@ -11,6 +11,17 @@ pub fn start(day: Str) -> BrowserTab {
   tab
 }
 
+pub type Prompt = set_off | go_on
+
+pub fn prompt(tab: BrowserTab) -> Prompt? {
+  match tab.texts(css(".prompt")) {
+    [] => none
+    [text] if text.starts_with("Hold → to set off") => :set_off
+    [text] if text.starts_with("Hold → to go on") and text.contains("button") => :go_on
+    else => panic("the prompts are wrong")
+  }
+}
+
 fn meters_to_go(tab: BrowserTab) -> Int? {
   (try tab.texts(css(".distance")).first()).replace(" m", "").to_int()
 }

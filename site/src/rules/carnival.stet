@@ -7,7 +7,8 @@ import ./postbag { Postbag }
 import ./units { ticks_per_second }
 import ./walker { Controls, Walker }
 
-pub type Phase = choosing | marching | paused | reading(Newspaper)
+// After a pause the parade is `waiting`, in plain view, until the player makes a move.
+pub type Phase = choosing | marching | paused | waiting | reading(Newspaper)
 
 // The page keeps one of these, and can only change it by the methods here.
 pub type Carnival {
@@ -18,11 +19,13 @@ pub type Carnival {
 }
   // The paper that's being read is about the parade that was just walked.
   claim if @phase is :reading(paper) { @parade.is_over() and is_report_of(paper, @parade) }
+  // The bow never waits, so the paper comes out by itself.
+  claim if @phase is :waiting { not @parade.is_over() }
   // Only a tick or a fresh start changes the parade, and so the head or a decision.
   claim every method except [tick, start, go_to_poster] { @parade == old @parade }
   claim every method except [start] { @day == old @day }
   // The end of a pause never sets him marching toward a petition by itself.
-  claim every method except [start] {
+  claim every method except [start, go_on] {
     if @phase is :marching and not @parade.is_over() { old @phase is :marching }
   }
 
@@ -48,15 +51,23 @@ pub fn Carnival.start(edit self, day: Day) {
 
 pub fn Carnival.pause(edit self) {
   // Leaving the window calls this on every screen, and mustn't take the paper away.
-  claim @phase == if old @phase is :marching { :paused } else { old @phase }
+  claim @phase == if old @phase is :marching | :waiting { :paused } else { old @phase }
 
-  if @phase is :marching { @phase = :paused }
+  if @phase is :marching | :waiting { @phase = :paused }
 }
 
 pub fn Carnival.resume(edit self) {
-  claim @phase == if old @phase is :paused { :marching } else { old @phase }
+  claim if old @phase is :paused { @phase is :marching | :waiting } else { @phase == old @phase }
 
-  if @phase is :paused { @phase = :marching }
+  if @phase is :paused {
+    @phase = if @parade.is_over() { :marching } else { :waiting }
+  }
+}
+
+pub fn Carnival.go_on(edit self) {
+  claim @phase == if old @phase is :waiting { :marching } else { old @phase }
+
+  if @phase is :waiting { @phase = :marching }
 }
 
 pub fn Carnival.go_to_poster(edit self) {
@@ -78,7 +89,7 @@ table rehearsed_move(half_second: Int) -> Controls {
 
 pub fn Carnival.tick(edit self, held: Controls) {
   claim @phase == old @phase
-  claim if @phase is :paused | :reading(_) {
+  claim if @phase is :paused | :waiting | :reading(_) {
     @parade == old @parade
   } else {
     @parade.head == (old @parade.head).after(@parade.walker.jolt_since(old @parade.walker))
@@ -97,7 +108,7 @@ pub fn Carnival.tick(edit self, held: Controls) {
   match @phase {
     :choosing => @parade.tick(rehearsed_move(@parade.ticks * 2 / ticks_per_second % 28))
     :marching => @parade.tick(if @parade.is_over() { Controls {} } else { held })
-    :paused | :reading(_) => {}
+    :paused | :waiting | :reading(_) => {}
   }
 }
 

@@ -27,6 +27,7 @@ test "the rehearsal can't be resumed as a parade, or get a paper" {
   walk_to_town_hall(edit carnival)
   carnival.pause()
   carnival.resume()
+  carnival.go_on()
   carnival.go_to_press()
   expect carnival.phase is :choosing
 }
