@@ -1,4 +1,4 @@
-import test_tabs { css }
+import test_tabs { css, role, wait }
 import ./playing { start }
 
 with test_tabs
@@ -59,4 +59,14 @@ test "a key does the same thing once, paused or not, and however long it's held"
     expect tab.texts(css(".plea")) == plea
     tab.key_repeat(key)
   }
+}
+
+test "one press of Escape pauses, though Pause's tooltip is showing" {
+  tab = start("Market Day")
+  tab.key_down("right")
+  tab.hover("Pause")
+  wait(1s)
+  expect tab.is_visible(role(:tooltip))
+  tab.press("escape")
+  expect tab.is_visible("March on")
 }
