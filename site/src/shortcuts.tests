@@ -70,3 +70,42 @@ test "one press of Escape pauses, though Pause's tooltip is showing" {
   tab.press("escape")
   expect tab.is_visible("March on")
 }
+
+type Attention = pointer | focus
+
+test "a tooltip never takes a press from a shortcut, or leaves it one too many" {
+  set_time_limit(120s)
+  key = each("p", "escape", "r", "m")
+  button = each("Pause", "Unmute")
+  attention = each(Attention.all)
+  was_paused = each(false, true)
+  tab = start("Market Day")
+  plea = tab.texts(css(".plea"))
+  tab.press("tab")
+  if attention == :pointer {
+    tab.hover(css(".note"))
+    tab.hover(button)
+  } else {
+    tab.focus(button)
+  }
+
+  wait(1s)
+  expect tab.is_visible(role(:tooltip))
+
+  // This pauses without a press, which would hide the tooltip.
+  if was_paused {
+    tab.hide()
+    tab.show()
+  }
+
+  effect = effect_of(key)
+  tab.key_down(key)
+  for _ in 0..2 {
+    expect tab.is_visible("March on")
+      == (effect != :starts_over and was_paused != (effect == :toggles_pause))
+    expect tab.count(css("[aria-label=Mute]")) == if effect == :toggles_sound { 1 } else { 0 }
+    expect (tab.texts(css(".plea")) != plea) == (effect == :starts_over)
+    wait(500ms)
+    tab.key_repeat(key)
+  }
+}
