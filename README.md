@@ -102,4 +102,4 @@ Room is the distance to the curb that he's stepping toward, and the road is 132 
 
 It's all in site/src. rules/ has the rules and their claims, with no vars or views, and parade.stet there is the place to start. carnival.stet ties a parade to its paper, moves.stet has the proofs about stops and sidesteps, and the claims about the whole page are in app.stet. game.stet, input.stet and saved.stet have the state. art/ has the drawings, screens/ has the HTML around them, and sound/ has the band.
 
-The page uses Stet's look, icons, dialog, tooltips and shortcuts. The walking keys are handled by hand, since shortcuts doesn't report a key that's held. The newspaper doesn't use extra/data_table, since it's a page of stories and not a table. Decisions aren't toasts, since they have to show where the player is looking.
+The page uses Stet's look, icons, dialog, tooltips and shortcuts. The walking keys are handled by hand, since shortcuts doesn't report a key that's held. So is Escape, since a tooltip that's showing would keep it from shortcuts. The newspaper doesn't use extra/data_table, since it's a page of stories and not a table. Decisions aren't toasts, since they have to show where the player is looking.

@@ -1,4 +1,5 @@
 // A game in which the player walks a papier-mache mayor, whose springy head makes the laws.
+import browser
 import widgets/shortcuts { Command }
 import ./art/confetti { Confetti }
 import ./art/scene { Scene }
@@ -31,7 +32,6 @@ type Shortcut = pause | restart | mute
 
 const commands: List<Command<Shortcut>> = [
   Command { id: :pause, label: "Pause", keys: "p" },
-  Command { id: :pause, label: "Pause", keys: "escape" },
   Command { id: :restart, label: "Start over", keys: "r" },
   Command { id: :mute, label: "Sound", keys: "m" },
 ]
@@ -44,14 +44,23 @@ fn press_key(event: KeyEvent) {
   // Moves come first, since on some layouts the key for a sidestep types R.
   if input.press_key(event) { return }
 
-  // The listener has to see a repeat too, or the browser would let Escape close the dialog.
   shortcut = @listener.press(event, commands) else return
   if event.repeat { return }
   match shortcut {
-    :pause => if game.phase is :paused { game.resume() } else { game.pause() }
+    :pause => toggle_pause()
     :restart => game.start(game.day)
     :mute => saved.toggle_sound()
   }
+}
+
+fn toggle_pause() { if game.phase is :paused { game.resume() } else { game.pause() } }
+
+fn press_escape(event: browser.KeyboardEvent) {
+  if event.ctrl_key or event.meta_key or event.alt_key or event.shift_key { return }
+
+  // This goes for a repeat too, or the browser would let it close the dialog.
+  event.prevent_default()
+  if not event.repeat { toggle_pause() }
 }
 
 view Page() {
@@ -65,6 +74,11 @@ view Page() {
 }
 
 view Street() {
+  // A tooltip keeps Escape from every element's handler, so it has to be heard on its way down.
+  task hear_escape {
+    window.on_keydown(event => if event.key == "Escape" { press_escape(event) }, capture: true)
+  }
+
   <TopBar/>
   <Stage/>
   <Dashboard parade={game.parade}/>

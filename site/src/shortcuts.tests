@@ -1,5 +1,5 @@
 import test_tabs { css, role, wait }
-import ./playing { start }
+import ./playing { choose, start }
 
 with test_tabs
 
@@ -68,7 +68,7 @@ test "one press of Escape pauses, though Pause's tooltip is showing" {
   wait(1s)
   expect tab.is_visible(role(:tooltip))
   tab.press("escape")
-  expect tab.is_visible("March on")
+  expect tab.is_visible("March on") and not tab.is_visible(role(:tooltip))
 }
 
 type Attention = pointer | focus
@@ -108,4 +108,17 @@ test "a tooltip never takes a press from a shortcut, or leaves it one too many" 
     wait(500ms)
     tab.key_repeat(key)
   }
+}
+
+test "Escape still acts just once in a later parade" {
+  tab = start("Market Day")
+  tab.press("escape")
+  tab.click("All parades")
+  tab.press("escape")
+  choose(tab, "Goose Fair")
+  tab.hover("Pause")
+  wait(1s)
+  expect tab.is_visible(role(:tooltip))
+  tab.press("escape")
+  expect tab.is_visible("March on")
 }
