@@ -22,9 +22,18 @@ pub live parade = @carnival.parade
 pub fn start(chosen: Day) { @carnival.start(chosen) }
 
 // What's held stays held, so that he can go on at once.
-pub fn pause() { @carnival.pause() }
+pub fn pause() {
+  // Carnival's own claims can't stop this file from putting back an earlier copy.
+  claim @carnival.parade == old @carnival.parade
 
-pub fn resume() { @carnival.resume() }
+  @carnival.pause()
+}
+
+pub fn resume() {
+  claim @carnival.parade == old @carnival.parade
+
+  @carnival.resume()
+}
 
 // Going on with nothing held would make him brake, and so nod. If a move is held as the pause ends,
 // this runs before the wait can be drawn.

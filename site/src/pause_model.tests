@@ -5,7 +5,7 @@ import ./playing { Prompt, prompt, start }
 with test_tabs
 
 type Key = right | up | down
-type Step = toggle(Key) | press_p | press_escape | click | restart | leave_window
+type Step = toggle(Key) | press_p | press_escape | click | restart | leave_window | linger
 type Steps = List<Step> where it.size <= 8
 
 type Mode = marching | paused | waiting
@@ -43,16 +43,27 @@ fn Model.take_step(edit self, tab: BrowserTab, step: Step) {
       @held = Set()
       @mode = :paused
     }
+    :linger => {}
   }
 
   if @mode == :waiting and @held.size > 0 { @mode = :marching }
 }
 
-fn street(tab: BrowserTab) -> List<Text?> {
-  [".road", ".mayor", ".neck", ".nose", ".band"].map(it => tab.attribute(css(it), "transform"))
+// The road slides left as he walks, from 190.
+data Street { road_x: F64, poses: List<Text?>, stamps: List<Text> }
+
+fn street(tab: BrowserTab) -> Street {
+  road = tab.attribute(css(".road"), "transform") else panic("the road has no transform")
+  Street {
+    road_x: road.replace("translate(", "").cut(' ').0.to_float() else panic("that isn't a number"),
+    poses: [".mayor", ".neck", ".nose", ".band"].map(it => tab.attribute(css(it), "transform")),
+    stamps: tab.texts(css(".stamp")),
+  }
 }
 
-test "the street stands still from a pause until a move is held, and says so" (steps: Steps) {
+test "the street stands still from a pause until a move is held, and never goes back" (
+  steps: Steps,
+) {
   set_time_limit(120s)
   tab = start("Market Day")
   tab.set_frame_rate(10)
@@ -60,13 +71,20 @@ test "the street stands still from a pause until a move is held, and says so" (s
   for step in [Step.toggle(:right)] + steps {
     before = street(tab)
     model.take_step(tab, step)
-    expect step == :restart or street(tab) == before
-    before_waiting = street(tab)
-    wait(300ms)
+    now = street(tab)
+    expect step == :restart or now == before
 
-    is_on_line = tab.attribute(css(".road"), "transform") == "translate(190.0 0)"
-    if model.mode != :marching or not is_on_line {
-      expect (street(tab) == before_waiting) == (model.mode != :marching)
+    // Five seconds takes him past a petition.
+    wait(if step == :linger { 5s } else { 300ms })
+    later = street(tab)
+    expect later.road_x <= now.road_x and now.stamps.size <= later.stamps.size
+    expect later.stamps[..now.stamps.size] == now.stamps
+
+    is_on_line = later.road_x == 190.0
+    if model.mode != :marching {
+      expect later == now
+    } else if not is_on_line {
+      expect later != now
     }
 
     expect tab.is_visible("March on") == (model.mode == :paused)

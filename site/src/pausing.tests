@@ -258,3 +258,14 @@ test "every answer is what it would have been without the pause" {
   tab.click("Walk it again")
   expect unpaused.size == 9 and evidence(tab, legs, interruption) == unpaused
 }
+
+test "a second pause doesn't take back what was decided since the first" {
+  tab = start("Market Day")
+  tab.key_down("right")
+  wait(2s)
+  pause_and_resume(tab)
+  wait(5s)
+  expect tab.texts(css(".stamp")) == ["Undecided"] and tab.texts(css(".distance")) == ["8 m"]
+  pause_and_resume(tab)
+  expect tab.texts(css(".stamp")) == ["Undecided"] and tab.texts(css(".distance")) == ["8 m"]
+}
