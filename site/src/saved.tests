@@ -1,5 +1,7 @@
 import test_tabs { css, open_blank_tab, open_tab, wait }
-import ./playing { choose, faultless_market_day, pass_petitions, patchy_market_day, play, start }
+import ./playing {
+  Trick, choose, faultless_market_day, pass_petitions, patchy_market_day, play, start,
+}
 
 with test_tabs
 
@@ -107,4 +109,19 @@ test "ratings that were saved earlier are read back, and damaged ones are passed
   tab.store(:local, "records", text)
   tab.visit("/")
   expect tab.texts(css(".best")).join(", ") == best.join(", ")
+}
+
+test "a saved rating of 999 or -5 counts as none, and the next parade's replaces it" {
+  set_time_limit(120s)
+  tab = open_blank_tab()
+  tab.store(:local, "records", `{"best_approval":{"market":999,"goose_fair":-5,"lanterns":81}}`)
+  tab.visit("/")
+  expect tab.texts(css(".best")) == ["Play", "Play", "★★☆ 81%"]
+  choose(tab, "Market Day")
+  tab.click("Mute")
+  play(tab, List.filled(6, Trick.stroll))
+  tab.click("All parades")
+  expect tab.texts(css(".best")) == ["☆☆☆ 40%", "Play", "★★☆ 81%"]
+  tab.reload()
+  expect tab.texts(css(".best")) == ["☆☆☆ 40%", "Play", "★★☆ 81%"]
 }
