@@ -53,7 +53,9 @@ fn press_key(event: KeyEvent) {
   }
 }
 
-fn toggle_pause() { if game.phase is :paused { game.resume() } else { game.pause() } }
+fn toggle_pause() {
+  if game.phase is :paused { game.resume() } else { game.pause() }
+}
 
 fn press_escape(event: browser.KeyboardEvent) {
   if event.ctrl_key or event.meta_key or event.alt_key or event.shift_key { return }

@@ -26,9 +26,10 @@ pub type Carnival {
   claim every method except [start] { @day == old @day }
   // Short of starting over or leaving, nothing moves him backward or takes back a decision.
   claim every method except [start, go_to_poster] {
-    @parade.walker.distance >= old @parade.walker.distance and every i, before in old @parade.petitions {
-      before.heard is none or @parade.petitions.get(i) == before
-    }
+    @parade.walker.distance >= old @parade.walker.distance
+      and every i, before in old @parade.petitions {
+        before.heard is none or @parade.petitions.get(i) == before
+      }
   }
   // The end of a pause never sets him marching toward a petition by itself.
   claim every method except [start, go_on] {
