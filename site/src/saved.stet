@@ -3,18 +3,33 @@ import json { Json }
 import storage
 import ./rules/day { Day }
 
+pub type Approval = Int where 0 <= it <= 100
+
 // The approval ratings are kept under each day's name.
 data Records { best_approval: Map<Text, Int> = Map() }
 Records is Json
 
+fn Records.best(self, day: Day) -> Approval? {
+  spec kept = @best_approval.get(day.name)
+  claim if kept is some(number) and 0 <= number <= 100 { result == number } else { result is none }
+
+  try @best_approval.get(day.name)
+}
+
+fn Records.record(edit self, day: Day, approval: Approval) {
+  // A rating replaces a worse one, or one that doesn't count, and other days keep theirs.
+  claim @best(day) == if old @best(day) is some(best) and best > approval { best } else { approval }
+  claim every other: Day { other == day or @best(other) == old @best(other) }
+
+  @best_approval[day.name] = max(approval, @best_approval.get(day.name) else 0)
+}
+
 live records = storage.slot("records", Records {})
 
-pub fn best_approval(day: Day) -> Int? { @records.value.best_approval.get(day.name) }
+pub fn best_approval(day: Day) -> Approval? { @records.value.best(day) }
 
-pub fn record_approval(day: Day, approval: Int) {
-  @records.change(it => {
-    it.best_approval[day.name] = max(approval, it.best_approval.get(day.name) else 0)
-  })
+pub fn record_approval(day: Day, approval: Approval) {
+  @records.change(it => it.record(day, approval))
 }
 
 live mute_setting = storage.slot("muted", false)
