@@ -41,6 +41,7 @@ These are **proved**, for every call that returns.
 - **The keys never move the head directly.** Its next state depends only on its last, and on the change in the walker's speed, which is always what his feet really did. A nod can't grow without a change of pace, nor a shake without a swerve, and a swing that's left alone dies down. Only the frame loop can run a tick, so no handler can swing the head, and the drawing of the street never asks which keys are held. No claim stops game.stet from passing that on in a var, or from putting back an earlier copy of the whole game.
 - **The keys don't steer him during the bow,** and a tick changes nothing during a pause. Pausing and resuming do nothing on the poster or the paper.
 - **A goose stops him dead** if it's standing up to 70 cm ahead and less than 34 to either side, unless the band is pushing him. Clear of both, he walks just as he would on an empty road. Neither hinders a sidestep. The band never slows him, and pushes only while it touches him, at no more than its own pace.
+- **A saved rating outside 0 to 100 counts as none.** A new rating replaces that or a worse one, and other days keep theirs. Getting them to and from the browser's storage is only tested.
 - **A parade can't get stuck.** From his first step to the town hall, the band gains at least its pace in every tick, and never passes him.
 
 These are **only tested**.

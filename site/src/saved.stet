@@ -5,7 +5,8 @@ import ./rules/day { Day }
 
 pub type Approval = Int where 0 <= it <= 100
 
-// The approval ratings are kept under each day's name.
+// The approval ratings are kept under each day's name. They're plain Ints, or one that's out of
+// range would make all of them unreadable.
 data Records { best_approval: Map<Text, Int> = Map() }
 Records is Json
 
@@ -13,7 +14,7 @@ fn Records.best(self, day: Day) -> Approval? {
   spec kept = @best_approval.get(day.name)
   claim if kept is some(number) and 0 <= number <= 100 { result == number } else { result is none }
 
-  try @best_approval.get(day.name)
+  Approval.of(try @best_approval.get(day.name))
 }
 
 fn Records.record(edit self, day: Day, approval: Approval) {
@@ -21,7 +22,7 @@ fn Records.record(edit self, day: Day, approval: Approval) {
   claim @best(day) == if old @best(day) is some(best) and best > approval { best } else { approval }
   claim every other: Day { other == day or @best(other) == old @best(other) }
 
-  @best_approval[day.name] = max(approval, @best_approval.get(day.name) else 0)
+  @best_approval[day.name] = max(approval, @best(day) else 0)
 }
 
 live records = storage.slot("records", Records {})

@@ -103,6 +103,10 @@ test "the rehearsal earns no rating, though it walks past the town hall" {
 test "ratings that were saved earlier are read back, and damaged ones are passed over" {
   (text, best) = each(
     (`{"best_approval":{"lanterns":81,"gone":3,"market":0}}`, ["☆☆☆ 0%", "Play", "★★☆ 81%"]),
+    (
+      `{"best_approval":{"market":101,"goose_fair":100,"lanterns":-1}}`,
+      ["Play", "★★★ 100%", "Play"],
+    ),
     (`{"best_approval":{"lanterns":8`, ["Play", "Play", "Play"]),
   )
   tab = open_blank_tab()
