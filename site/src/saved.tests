@@ -129,3 +129,11 @@ test "a saved rating of 999 or -5 counts as none, and the next parade's replaces
   tab.reload()
   expect tab.texts(css(".best")) == ["☆☆☆ 40%", "Play", "★★☆ 81%"]
 }
+
+test "a saved rating that isn't even an Int doesn't take the other days' with it" {
+  damaged = each("99999999999999999999", "1e3", "100.5", "-0.5", "null", `"81"`, "[]")
+  tab = open_blank_tab()
+  tab.store(:local, "records", `{"best_approval":{"market":` + damaged + `,"lanterns":81}}`)
+  tab.visit("/")
+  expect tab.texts(css(".best")) == ["Play", "Play", "★★☆ 81%"]
+}
