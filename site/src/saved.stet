@@ -25,7 +25,21 @@ fn Records.record(edit self, day: Day, approval: Approval) {
   @best_approval[day.name] = max(approval, @best(day) else 0)
 }
 
-live records = storage.slot("records", Records {})
+data UncheckedRecords { best_approval: Map<Text, json.RawJson> = Map() }
+UncheckedRecords is Json
+
+// A rating that isn't an Int, such as 100.5, is left out, so that the others can still be read.
+fn read_records(text: Str) -> Records? {
+  if json.try_decode<Records>(text) is some(whole) { return whole }
+  var readable = Records {}
+  for name, rating in (try json.try_decode<UncheckedRecords>(text)).best_approval {
+    if json.try_decode<Int>(rating.text()) is some(number) { readable.best_approval[name] = number }
+  }
+
+  readable
+}
+
+live records = storage.slot("records", Records {}, from_text: read_records)
 
 pub fn best_approval(day: Day) -> Approval? { @records.value.best(day) }
 
