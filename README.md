@@ -23,7 +23,6 @@ It's written in Stet, whose pages are experimental, and has only been tried in C
 
 The brief doesn't settle these, so each is as it was first built.
 
-- **Should following the clerk's advice always work?** A move can cancel its own wobble, as a stop of about 2 s or a sidestep of about 0.8 s does, and the petition is then undecided. The alternatives are to warn of that in the advice, or to retune the springs.
 - **Should the band be able to pass a law?** On Lantern Night, being walked into from a standstill jolts him enough to count as a nod. On the other days it doesn't. The alternative is a gentler push.
 - **Should starting over during the bow skip the paper?** It does, and so does going back to the poster. The rating is kept. The alternative is to show the paper first.
 
@@ -70,7 +69,9 @@ A pause changes no answer, so long as you go on with the moves that you held bef
 
 ## Which moves count
 
-A move jolts the head as it starts and again as it ends, so it can cancel its own wobble. That's fair play. Each move here begins with a still head, clear of the geese and the band, and is judged half a second after it ends. One that falls between two rows may go either way.
+A move jolts the head as it starts and again as it ends, so it can cancel its own wobble. That's fair play, and the player is told. The clerk asks for a brief stop, or a quick sidestep toward the side with room, and the pause screen says which moves cancel themselves.
+
+Each move here begins with a still head, clear of the geese and the band, and is judged half a second after it ends. One that falls between two rows may go either way.
 
 | Move | The head is |
 |-|-|

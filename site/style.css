@@ -67,6 +67,10 @@ kbd { padding: 0 0.35em; border: 2px solid var(--ink); border-bottom-width: 4px;
 dialog { border: 3px solid var(--ink); background: var(--cream); color: var(--ink) }
 dialog h2 { font: italic bold 1.5rem var(--font-heading) }
 
+@media (max-height: 480px) {
+  dialog { padding-block: 0.75rem; font-size: 0.85rem }
+}
+
 /* These are shared by all of the drawings. */
 .inked { stroke: var(--ink); stroke-width: 3; stroke-linecap: round; stroke-linejoin: round }
 .shadow { fill: rgb(43 27 46 / 0.25); stroke: none }

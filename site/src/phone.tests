@@ -64,7 +64,7 @@ test "Lantern Night can be paused on a small phone that's held sideways" {
 // These are phones and tablets each way up, and the narrowest window for each layout.
 const windows: [(Int, Int)] = [
   (320, 568), (375, 667), (761, 1024), (480, 320), (568, 320), (667, 375), (600, 500), (761, 400),
-  (1101, 700), (1201, 700),
+  (1101, 700), (1201, 700), (1201, 400),
 ]
 
 fn is_inside(inner: BoundingBox, outer: BoundingBox) -> Bool {
@@ -104,6 +104,17 @@ test "the prompt to go on fits each window, and hides neither the mayor nor the 
     expect is_inside(prompt, tab.bounding_box(css(".stage")))
     expect not prompt.overlaps(tab.bounding_box(css(".mayor")))
     expect prompt.y + prompt.height < tab.bounding_boxes(css(".chalk"))[0].y
+  }
+}
+
+test "the pause screen's tips and buttons fit each window" {
+  set_time_limit(120s)
+  tab = start("Market Day")
+  tab.press("p")
+  for (width, height) in windows {
+    tab.resize(width, height)
+    dialog = tab.bounding_box(css("dialog"))
+    expect tab.bounding_boxes(css("dialog :is(h2, p, button)")).all(it => is_inside(it, dialog))
   }
 }
 

@@ -21,8 +21,8 @@ pub table motion(answer: Answer) -> Str {
 }
 
 pub table advice(merit: Merit) -> Str {
-  :good   => "A good idea. Stop short before the line, then walk on."
-  :bad    => "A bad idea. Sidestep just before the line."
+  :good   => "A good idea. Make a brief stop before the line, then walk on."
+  :bad    => "A bad idea. Near the line, take a quick sidestep toward the side with room."
   :thorny => "A trap! Walk evenly, and let his head settle."
 }
 

@@ -1,6 +1,6 @@
 .dashboard {
   display: grid;
-  grid-template-columns: minmax(10rem, 20rem) minmax(16rem, 36rem) minmax(13rem, 18rem);
+  grid-template-columns: minmax(10rem, 20rem) 36rem minmax(13rem, 18rem);
   justify-content: center;
   gap: 0.6rem 1.5rem;
   padding: 0.75rem 1rem;
@@ -42,6 +42,11 @@ p { margin: 0 }
 .foot.walk { grid-area: 1 / 2 / 3; flex-direction: column; background: var(--gold); color: var(--ink) }
 .foot.held { translate: 0 4px; box-shadow: none; background: var(--cream); color: var(--ink) }
 
+/* At this size, the note has room for only one line of advice. */
+@media (width > 1200px) {
+  .advice { font-size: 0.85em }
+}
+
 @media (max-width: 1200px) {
   .dashboard { grid-template-columns: 1fr 2fr 13rem; column-gap: 0.75rem; font-size: 0.8rem }
   .plea { font-size: 1.4em }
@@ -60,7 +65,7 @@ p { margin: 0 }
 
 @media (max-width: 760px) and (orientation: landscape) {
   .dashboard { grid-template-columns: 8.5rem minmax(0, 2fr) minmax(0, 1fr); column-gap: 0.5rem; padding-inline: 0.5rem; font-size: 0.75rem; line-height: 1.25 }
-  .note { height: 5.7rem; padding: 0.3rem 0.5rem }
+  .note { height: 6.4rem; padding: 0.3rem 0.5rem }
   .distance { right: 0.5rem }
   .plea { font-size: 1.15em; white-space: normal }
 

@@ -39,6 +39,18 @@ test "the clerk's note is about the next placard" {
   expect tab.texts(css(".distance")) == ["10 m"] and tab.texts(css(".advice .tag")) == ["Shake"]
 }
 
+test "the clerk asks for moves that are too short to cancel themselves, and a pause says why" {
+  tab = start("Market Day")
+  expect tab.has_text(css(".advice"), "a brief stop")
+  tab.key_down("right")
+  wait(6s)
+  expect tab.has_text(css(".advice"), "a quick sidestep toward the side with room")
+  tab.press("p")
+  expect tab.is_visible(
+    "A stop of about two seconds, or a sidestep of a little under one, can cancel itself."
+  )
+}
+
 test "a button walks while it's held, and lets go even if the pointer has slid off it" {
   tab = start("Market Day")
   tab.hover("Hold to walk")

@@ -49,6 +49,7 @@ pub view PauseDialog(...dialog) {
       <p>
         "A tip from the last person in the costume: it’s like pushing a swing. Brake as his head tips forward and the nod grows. Brake as it tips back, and the nod dies down."
       </p>
+      <p>"A stop of about two seconds, or a sidestep of a little under one, can cancel itself."</p>
       <div class="row">
         <button class="primary" autofocus on.click={game.resume()}>"March on"</button>
         <button on.click={game.start(game.day)}>"Start over"</button>
