@@ -19,14 +19,18 @@ It's written in Stet, whose pages are experimental, and has only been tried in C
     stet prove          # proves the claims
     stet release        # writes the site to site/dist
 
-## Questions for the owner
-
-The brief doesn't settle these, so each is as it was first built.
-
-- **Should the band be able to pass a law?** On Lantern Night, being walked into from a standstill jolts him enough to count as a nod. On the other days it doesn't. The alternative is a gentler push.
-- **Should starting over during the bow skip the paper?** It does, and so does going back to the poster. The rating is kept. The alternative is to show the paper first.
-
 ## The rules
+
+- **After a pause, the parade waits for a move.** The street stands still in plain view, the band stops playing, and a prompt says how to go on. The first key or button that walks or sidesteps sets it going from just where it was. If one is already held as the pause ends, there's no wait. So a pause changes no answer, if you go on with the moves that you held before it.
+  - Any such key ends the wait, even a tap. Going on with only a sidestep makes a mayor who was walking brake, and to go on with two moves at once, hold both before the pause ends.
+  - It waits before his first step too, since a sidestep may have set his head going, but only the prompt to set off shows.
+  - It doesn't wait during the bow, and the paper comes out by itself.
+  - While it waits, pausing, leaving the window, restarting and muting work as they do while he walks. A restart ends the wait.
+- **A move may cancel its own wobble,** as a stop of about two seconds or a sidestep of a little under one does. The pause screen says so, and the clerk asks for a brief stop, or a quick sidestep toward the side with room.
+- **The band may pass a law.** That's the price of dawdling. Being walked into from a standstill, with a still head, makes a nod of up to 22% on Goose Fair, which counts for about half a second, and of 35% on Lantern Night, which counts for about two and a half. On Market Day it's only 9%.
+- **Leaving during the bow skips the paper,** whether by starting over or by going back to the poster. The rating is kept.
+
+### What's proved and what's tested
 
 These are **proved**, for every call that returns.
 
@@ -37,41 +41,33 @@ These are **proved**, for every call that returns.
 - **A swing goes on long after its cause.** Left alone, one of 1% to 100% keeps at least 99.7% of its energy in each tick, of which there are 240 a second. A swerve can't disturb a nod, nor a change of pace a shake.
 - **A petition is answered as he passes it,** from the head as it is in that tick. It's never answered sooner, and no later tick changes it. A new parade has each petition that it was given, in its place and unheard, and a still head.
 - **The newspaper lists every petition exactly once,** with that answer and its headline, and has no other stories. It can be printed exactly when the parade is over. The paper that the game holds for reading is always of the parade that was just walked, and no screen can make up another. Approval is 100% exactly when every answer was wise.
-- **The keys never move the head directly.** Its next state depends only on its last, and on the change in the walker's speed, which is always what his feet really did. A nod can't grow without a change of pace, nor a shake without a swerve, and a swing that's left alone dies down. Only the frame loop can run a tick, so no handler can swing the head, and the drawing of the street never asks which keys are held. No claim stops game.stet from passing that on in a var, or from putting back an earlier copy of the whole game.
-- **The keys don't steer him during the bow,** and a tick changes nothing during a pause. Pausing and resuming do nothing on the poster or the paper.
+- **The keys never move the head directly.** Its next state depends only on its last, and on the change in the walker's speed, which is always what his feet really did. A nod can't grow without a change of pace, nor a shake without a swerve, and a swing that's left alone dies down. Only the frame loop can run a tick, so no handler can swing the head, and the drawing of the street never asks which keys are held. No claim stops game.stet from passing that on in a var.
+- **The keys don't steer him during the bow.**
+- **A pause leaves the parade as it was.** Pausing, resuming and ending the wait don't change it, and nor does a tick during the pause or the wait. Resuming leads to the wait exactly when he's short of the town hall. Pausing and resuming do nothing on the poster or the paper. That it takes a held move to end the wait is only tested.
+- **A decision is final.** Short of starting over or leaving, no step of the rules takes one back or moves him backward, and the page's `pause` and `resume` can't put back an earlier copy of the game. That no other code in game.stet does so is only tested.
 - **A goose stops him dead** if it's standing up to 70 cm ahead and less than 34 to either side, unless the band is pushing him. Clear of both, he walks just as he would on an empty road. Neither hinders a sidestep. The band never slows him, and pushes only while it touches him, at no more than its own pace.
 - **A saved rating outside 0 to 100 counts as none.** A new rating replaces that or a worse one, and other days keep theirs. Getting them to and from the browser's storage is only tested.
 - **A parade can't get stuck.** From his first step to the town hall, the band gains at least its pace in every tick, and never passes him.
 
 These are **only tested**.
 
-- Which stops and sidesteps count, as listed below, and that a swing halves in three seconds.
+- Which stops and sidesteps count, as listed below, how big a nod the band's shove makes, and that a swing halves in three seconds.
 - What's on each day's route. Each can be walked without a mistake, and no proposal comes up twice in the first run through all three.
 - The frame loop: he walks at the same pace at 10, 50 and 144 frames a second, and a stall moves him on by only a tenth of a second. The paper comes out after the bow.
 - Ratings under 100%, the stars, and the order of the stories.
 - What the page draws from the rules, since no claim can say what a view shows: the head, the gauges, the lines, the stamps and the printed front page.
-- That no key moves the drawn head by itself, and that the street's screen fits windows down to 320 by 568 and 480 by 320.
-- Which key or button makes which move, what's held after a pause, and saving.
+- That no key moves the drawn head by itself, and that the street's screen and the pause screen fit windows down to 320 by 568 and 480 by 320.
+- Which key or button makes which move, what's held after a pause, and that a tooltip takes no press from a shortcut.
+- The wait and its prompts, against a model, and that a paused parade's paper matches an unpaused one's. The band's hopping is a CSS animation, so a test sees only the class that stops it.
+- Saving, and that a saved rating which isn't a whole number counts as none too.
 
 Overflow, as of the distance walked or the count of ticks, is **checked at run time**. No parade comes near it.
 
 A test checks that the sound plays without an error, but nobody has listened to it.
 
-## Pausing
-
-A pause changes no answer, so long as you go on with the moves that you held before it.
-
-- **After a pause, the parade waits for a move.** The street stands still in plain view, the band stops playing, and a prompt says how to go on. The first key or button that walks or sidesteps sets it going from just where it was. If one is already held as the pause ends, there's no wait.
-- Any such key ends the wait, even a tap. So going on with only a sidestep makes a mayor who was walking brake, and one who was standing needs a tap to go on at all.
-- It waits before his first step too, since a sidestep may have set his head going, but only the prompt to set off shows.
-- It doesn't wait during the bow, and the paper comes out by itself.
-- While it waits, pausing, leaving the window, restarting and muting work as they do while he walks. A restart ends the wait.
-
 ## Which moves count
 
-A move jolts the head as it starts and again as it ends, so it can cancel its own wobble. That's fair play, and the player is told. The clerk asks for a brief stop, or a quick sidestep toward the side with room, and the pause screen says which moves cancel themselves.
-
-Each move here begins with a still head, clear of the geese and the band, and is judged half a second after it ends. One that falls between two rows may go either way.
+A move jolts the head as it starts and again as it ends, so it can cancel its own wobble. That's fair play. Each move here begins with a still head, clear of the geese and the band, and is judged half a second after it ends. One that falls between two rows may go either way.
 
 | Move | The head is |
 |-|-|

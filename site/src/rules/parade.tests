@@ -1,6 +1,7 @@
 import ./day { Day }
 import ./head { Answer }
 import ./samples { hold, petition_at, quiet_parade, stand, swerve_up, walk, walk_to }
+import ./units { ticks_per_second }
 
 fn answers(parade: Parade) -> List<Answer?> { parade.petitions.map(it => it.answer()) }
 
@@ -87,7 +88,19 @@ fn pushed_along(day: Day) -> Parade {
   parade
 }
 
-test "being walked into counts as a nod only on Lantern Night, when the band is quickest" {
+test "being walked into makes a nod on Goose Fair and Lantern Night, when the band is quicker" {
+  (day, widest, tenths) = each((Day.market, 9, 0), (Day.goose_fair, 22, 4), (Day.lanterns, 35, 24))
+  var parade = pushed_along(day), percents = List<Int>(), nodding_ticks = 0
+  for _ in 0..10 * ticks_per_second {
+    parade.tick(stand)
+    percents.push(parade.head.nod.percent())
+    if parade.head.answer() == :approved { nodding_ticks += 1 }
+  }
+
+  expect percents.max() == widest and nodding_ticks * 10 / ticks_per_second == tenths
+}
+
+test "half a second after being walked into, he's still nodding only on Lantern Night" {
   day = each(Day.all)
   var parade = pushed_along(day)
   hold(edit parade, stand, 500ms)
