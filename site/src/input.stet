@@ -30,7 +30,7 @@ table sidestep_for(is_up: Bool, is_down: Bool) -> Sidestep {
 pub fn is_held(move: Move) -> Bool { @held.any((_, other) => other == move) }
 
 // Both sidesteps together count, though they take him nowhere.
-pub live is_any_held = not @held.is_empty()
+pub live is_any_held = Move.all.any(move => is_held(move))
 
 // Returns false if the key isn't for a move.
 pub fn press_key(event: KeyEvent) -> Bool {
