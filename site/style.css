@@ -60,7 +60,7 @@ kbd { padding: 0 0.35em; border: 2px solid var(--ink); border-bottom-width: 4px;
 }
 
 /* This one stays above the road, where it can't hide a goose or a line. */
-.prompt.go-on { inset: auto auto 33% 52%; max-width: min(46%, 13em); padding: 0.3em 0.5em; line-height: 1.15 }
+.prompt.go-on { inset: auto auto 39% 52%; max-width: min(46%, 13em); padding: 0.3em 0.5em; line-height: 1.15 }
 
 .prompt small { display: block; margin-top: 0.3em; color: inherit; font-size: 0.8em; font-weight: normal }
 
