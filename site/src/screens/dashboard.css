@@ -65,7 +65,7 @@ p { margin: 0 }
 
 @media (max-width: 760px) and (orientation: landscape) {
   .dashboard { grid-template-columns: 8.5rem minmax(0, 2fr) minmax(0, 1fr); column-gap: 0.5rem; padding-inline: 0.5rem; font-size: 0.75rem; line-height: 1.25 }
-  .note { height: 6.4rem; padding: 0.3rem 0.5rem }
+  .note { height: 5.7rem; padding: 0.3rem 0.5rem }
   .distance { right: 0.5rem }
   .plea { font-size: 1.15em; white-space: normal }
 
@@ -73,4 +73,8 @@ p { margin: 0 }
   .foot { white-space: normal }
   .foot.up, .foot.down { gap: 0; font-size: 0 }
   .foot :global(svg) { width: 1rem; height: 1rem }
+}
+
+@media (max-width: 567px) and (orientation: landscape) {
+  .note { height: 6.4rem }
 }
