@@ -1,6 +1,6 @@
 # The Mayor Nods Along
 
-A game in a web page. You are the legs inside a giant papier-mache mayor, whose head sits on a spring. Whatever it's doing as he passes a petition becomes law, and the next morning's *Wobbling Bugle* prints it all. There are three parades of under a minute each, with geese in the road and a brass band behind you that won't wait.
+A game in a web page. You are the legs inside a giant papier-mache mayor, whose head sits on a spring. Whatever it's doing as he passes a petition becomes law, and the next morning's *Wobbling Bugle* prints it all. There are three parades of under a minute each, with geese in the road and a brass band behind you that won't wait. Play one by itself, or serve a term: all three, then Polling Day, and then the voters.
 
 | To | Do this |
 |-|-|
@@ -10,7 +10,7 @@ A game in a web page. You are the legs inside a giant papier-mache mayor, whose 
 | Say nothing to a trap | Walk evenly, or cancel the wobble with a well-timed step |
 | Pause, restart or mute | Press P or Escape, R, or M |
 
-The buttons under the street do the same for a mouse or two thumbs. A key that's held through a pause stays held, unless you leave the window. The browser remembers your best ratings, from the moment that he reaches the town hall.
+The buttons under the street do the same for a mouse or two thumbs. A key that's held through a pause stays held, unless you leave the window. The browser remembers your best ratings and your term, from the moment that he reaches the town hall.
 
 It's written in Stet, whose pages are experimental, and has only been tried in Chromium.
 
@@ -28,7 +28,18 @@ It's written in Stet, whose pages are experimental, and has only been tried in C
   - While it waits, pausing, leaving the window, restarting and muting work as they do while he walks. A restart ends the wait.
 - **A move may cancel its own wobble,** as a stop of about two seconds or a sidestep of a little under one does. The pause screen says so, and the clerk asks for a brief stop, or a quick sidestep toward the side with room.
 - **The band may pass a law.** That's the price of dawdling. Being walked into from a standstill, with a still head, makes a nod of up to 22% on Goose Fair, which counts for about half a second, and of 35% on Lantern Night, which counts for about two and a half. On Market Day it's only 9%.
-- **Leaving during the bow skips the paper,** whether by starting over or by going back to the poster. The rating is kept.
+- **Leaving during the bow skips the paper,** whether by starting over or by going back to the poster. The rating is kept, or in a term the decisions.
+
+### A term in office
+
+- **A term is Market Day, Goose Fair, Lantern Night and Polling Day,** in order, each with its paper. No proposal comes up twice in it, except on appeal. A single parade never touches a term, and a term never changes a best rating.
+- **Polling Day** has no geese, and Goose Fair's band. Three good proposals, three bad ones and two traps stand in a shuffled order, every 10 m from 10 m. The clerk is impartial: no color, chalk or advice hints at a petition's wise answer until it's been answered.
+- **The statute book** takes a parade's decisions as he reaches the town hall. It lists each proposal once, in the order first heard, with that day and its latest answer. It opens from the poster, the term's papers and the result.
+- **Each parade after the first ends with up to three appeals,** every 10 m after its last ordinary petition, with the town hall 7 m beyond. They're the book's blunders and then its dithers, each in the book's order. Nothing is appealed twice, and an appeal's answer replaces the book's even if it's worse.
+- **Laws show.** Each good or bad proposal that stands approved as a parade starts has a captioned drawing along that street, which obstructs nobody and hides no placard, line, goose or other drawing.
+- **His vote** is the book's approval, worked out like a paper's, less one for each goose startled in the finished parades, and never below 0. At 95 or more he gets a statue, at 80 to 94 he's re-elected, and below that a goose wins. Going on from the result to the poster ends the term.
+- **Short of the town hall, nothing counts.** After starting over, leaving or reloading, that parade comes again with the same petitions. From the town hall on, it can't be started over or walked again.
+- **Resigning** asks first, and then forgets the term. A damaged saved term counts as none. Neither costs a best rating.
 
 ### What's proved and what's tested
 
