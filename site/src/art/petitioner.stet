@@ -52,10 +52,11 @@ view Placard(proposal: Proposal) {
   </g>
 }
 
+// It lands on the placard's top edge, above the plea and clear of the mayor's hat.
 view Stamp(answer: Answer) {
-  <g transform="translate(-16 4) rotate(-9)">
+  <g transform="translate(10 -80) rotate(-2)">
     <g class="stamp {answer.name}">
-      <rect x="-108" y="-27" width="216" height="54" rx="6"/>
+      <rect x="-108" y="-23" width="216" height="46" rx="6"/>
       <text y="11">{wording.ruling(answer)}</text>
     </g>
   </g>

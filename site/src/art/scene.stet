@@ -35,6 +35,13 @@ pub view Scene(parade: Parade, day: Day) {
       town_hall_x={in_centimeters(parade.length) * buildings_rate + 300.0}
     />
     <Bunting layer={@backdrop} y={278} has_lanterns={day == :lanterns}/>
+
+    // This hangs behind the placards, or its flags would hide their stamps.
+    <Bunting
+      layer={Layer { scroll: @walked * near_bunting_rate }}
+      y={-12}
+      has_lanterns={day == :lanterns}
+    />
     <g class="road" transform={@road.transform()}>
       <Road layer={@road}/>
       <Crowd layer={@road}/>
@@ -46,10 +53,5 @@ pub view Scene(parade: Parade, day: Day) {
       <Mayor walker={parade.walker} head={parade.head}/>
     </g>
     <g transform={@road.transform()}><Geese parade={parade} is_near_side={true}/></g>
-    <Bunting
-      layer={Layer { scroll: @walked * near_bunting_rate }}
-      y={-12}
-      has_lanterns={day == :lanterns}
-    />
   </svg>
 }
