@@ -87,6 +87,7 @@ fn misfits(tab: BrowserTab, width: Int, height: Int) -> List<Text> {
   if tab.overflows_horizontally(css(".note, .gauges, .foot, .top-bar")) { found.push("some text") }
   if not is_inside(tab.bounding_box(css(".advice")), note) { found.push("the advice") }
   if tab.bounding_box(css(".approved .track")).width < 40.0 { found.push("the gauges") }
+  if tab.bounding_box(css(".band-gauge .track")).width < 30.0 { found.push("the band's gauge") }
   found.map(part => "{part} at {width} by {height}")
 }
 
@@ -104,6 +105,20 @@ test "the prompt to go on fits each window, and hides neither the mayor nor the 
     expect is_inside(prompt, tab.bounding_box(css(".stage")))
     expect not prompt.overlaps(tab.bounding_box(css(".mayor")))
     expect prompt.y + prompt.height < tab.bounding_boxes(css(".chalk"))[0].y
+  }
+}
+
+test "the band's whole shout shows in each window" {
+  set_time_limit(120s)
+  tab = start("Lantern Night")
+  tab.set_frame_rate(10)
+  tab.key_down("right")
+  wait(300ms)
+  tab.key_up("right")
+  wait(3s)
+  for (width, height) in windows + [(390, 800)] {
+    tab.resize(width, height)
+    expect is_inside(tab.bounding_box(css(".shout")), tab.bounding_box(css(".stage")))
   }
 }
 

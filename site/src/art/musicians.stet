@@ -15,8 +15,12 @@ pub view Musicians(band: Band, is_marching: Bool) {
     <Musician x={0} y={610} is_marching={is_marching}><Drum/></Musician>
     <Musician x={-130} y={674} is_marching={is_marching}><Trumpet/></Musician>
     <Musician x={-30} y={674} is_marching={is_marching}><Trumpet/></Musician>
-    if is_marching and band.is_shoving() { <text x="-60" y="366" class="honk">"MOVE IT!"</text> }
   </g>
+}
+
+// It starts inside the part of the street that every window shows.
+pub view Shout() {
+  <text x="10" y="400" class="honk shout">"MOVE IT!"</text>
 }
 
 view Musician(x: Int, y: Int, is_marching: Bool, children: view()) {

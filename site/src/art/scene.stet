@@ -6,7 +6,7 @@ import ./buildings { Buildings }
 import ./geese { Geese }
 import ./layout { Layer, mayor_x, road_y }
 import ./mayor { Mayor }
-import ./musicians { Musicians }
+import ./musicians { Musicians, Shout }
 import ./petitioner { Petitioner }
 import ./sky { Sky }
 import ./street { Bunting, Road }
@@ -21,6 +21,7 @@ pub view Scene(parade: Parade, day: Day) {
   live walked = in_centimeters(parade.walker.distance)
   live road = Layer { scroll: @walked }
   live backdrop = Layer { scroll: @walked * buildings_rate }
+  live is_band_marching = parade.is_under_way() or parade.walker.speed > 0
 
   <svg
     class="scene {day.name}"
@@ -47,11 +48,12 @@ pub view Scene(parade: Parade, day: Day) {
       <Crowd layer={@road}/>
       for position, petition in parade.petitions key position { <Petitioner petition={petition}/> }
     </g>
-    <Musicians band={parade.band} is_marching={parade.is_under_way() or parade.walker.speed > 0}/>
+    <Musicians band={parade.band} is_marching={@is_band_marching}/>
     <g transform={@road.transform()}><Geese parade={parade} is_near_side={false}/></g>
     <g class="mayor" transform="translate({mayor_x} {road_y(parade.walker.across)})">
       <Mayor walker={parade.walker} head={parade.head}/>
     </g>
     <g transform={@road.transform()}><Geese parade={parade} is_near_side={true}/></g>
+    if @is_band_marching and parade.band.is_shoving() { <Shout/> }
   </svg>
 }

@@ -11,13 +11,15 @@
 
 p { margin: 0 }
 
-.gauges { display: grid; align-content: center; gap: 0.4rem; white-space: nowrap }
+.gauges { display: grid; align-content: center; gap: 0.2rem; white-space: nowrap }
 .gauge { display: grid; grid-template-columns: 2.9em 1fr 2.6em; align-items: center; gap: 0.4rem }
 .track { position: relative; height: 1.3em; overflow: hidden; border-radius: 6px; background: #46324a }
 .level, .still-zone { position: absolute; inset: 0 auto 0 0 }
 .level { background: oklch(from var(--tone) 0.7 0.17 h) }
 .still-zone { border-right: 2px dashed var(--cream); background: rgb(90 85 196 / 0.45) }
-.reading { text-align: right; font-variant-numeric: tabular-nums }
+.reading, .gap { text-align: right; font-variant-numeric: tabular-nums }
+.band-gauge .level { background: var(--gold) }
+.band-gauge.shoving .level { background: #ff8d8d }
 
 .note { position: relative; height: 6.3rem; padding: 0.55rem 1rem; border-radius: var(--radius); background: var(--cream); color: var(--ink) }
 .distance { position: absolute; right: 1rem; font-weight: bold }
@@ -61,6 +63,11 @@ p { margin: 0 }
   .dashboard { grid-template-columns: minmax(0, 1fr); font-size: 0.85rem }
   .plea { font-size: min(1.4em, 4.8vw) }
   .feet { height: 6.5rem }
+
+  /* The band's gauge shares the first row, so that it takes no height from the street. */
+  .gauges { grid-template-columns: 11.6em minmax(0, 1fr); row-gap: 0.4rem }
+  .gauge { grid-column: 1 / 3 }
+  .band-gauge { grid-area: 1 / 2; grid-template-columns: auto 1fr 2.6em }
 }
 
 @media (max-width: 760px) and (orientation: landscape) {

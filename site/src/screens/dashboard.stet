@@ -1,14 +1,15 @@
 // The strip under the street: what the head is doing, what's coming, and the buttons to walk with.
 import icons { Icon }
 import ../input { Move }
+import ../rules/band { Band, longest_gap }
 import ../rules/head { Answer, Head, still_percent }
 import ../rules/parade { Parade }
-import ../rules/units { meter }
+import ../rules/units { in_centimeters, meter }
 import ../wording
 
 pub view Dashboard(parade: Parade) {
   <footer class="dashboard">
-    <Gauges head={parade.head}/>
+    <Gauges head={parade.head} band={parade.band}/>
     <ClerksNote parade={parade}/>
     <div class="feet">
       <FootButton move={:up} label="Sidestep up">
@@ -24,13 +25,25 @@ pub view Dashboard(parade: Parade) {
   </footer>
 }
 
-view Gauges(head: Head) {
+view Gauges(head: Head, band: Band) {
   live answer = head.answer()
 
   <div class="gauges">
     <p>"His head is " <strong class="tag {@answer.name}">{wording.motion(@answer)}</strong></p>
     <Gauge answer={:approved} percent={head.nod.percent()}/>
     <Gauge answer={:rejected} percent={head.shake.percent()}/>
+    <BandGauge band={band}/>
+  </div>
+}
+
+// A narrow street has no room to show the band until it's nearly on him.
+view BandGauge(band: Band) {
+  <div class="gauge band-gauge" class.shoving={band.is_shoving()}>
+    <span>"Band"</span>
+    <div class="track">
+      <div class="level" style.width="{100 - band.gap * 100 / longest_gap}%"></div>
+    </div>
+    <span class="gap">"{(in_centimeters(band.gap) / 100.0).to_fixed(1)} m"</span>
   </div>
 }
 

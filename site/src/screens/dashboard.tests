@@ -71,3 +71,17 @@ test "letting go of one of two keys for the same move keeps him walking" {
   tab.key_up("d")
   expect tab.count(css(".held")) == 0
 }
+
+// Market Day's band gains 29 centimeters a second on a mayor who stands still.
+test "the band's gauge fills as the band closes in" {
+  tab = start("Market Day")
+  level = css(".band-gauge .level")
+  expect tab.texts(css(".gap")) == ["2.2 m"] and tab.attribute(level, "style") == "width: 0%;"
+  tab.key_down("right")
+  wait(2s)
+  tab.key_up("right")
+  wait(4s)
+  expect tab.texts(css(".gap")) == ["1.1 m"] and tab.attribute(level, "style") == "width: 51%;"
+  wait(4s)
+  expect tab.texts(css(".gap")) == ["0.0 m"] and tab.attribute(level, "style") == "width: 100%;"
+}
