@@ -9,10 +9,15 @@ const shops: List<Text> = [
   "MORE HATS", "THE BUGLE", "LADDERS",
 ]
 
+// The row is counted from the town hall, which takes the place of the houses in slots -1 to 1.
 pub view Buildings(layer: Layer, town_hall_x: F64) {
-  <g class="buildings" transform="{layer.transform()} translate(0 {ground_y})">
-    for slot in layer.first(house_width)..=layer.last(house_width) { <House slot={slot}/> }
-    <g transform="translate({town_hall_x} 0)"><TownHall/></g>
+  live row = Layer { scroll: layer.scroll - town_hall_x + F64(house_width / 2) }
+
+  <g class="buildings" transform="{@row.transform()} translate(0 {ground_y})">
+    for slot in @row.first(house_width)..=@row.last(house_width) {
+      if slot.abs() > 1 { <House slot={slot}/> }
+    }
+    <g transform="translate({house_width / 2} 0)"><TownHall/></g>
   </g>
 }
 
@@ -27,7 +32,7 @@ view House(slot: Int) {
   live eaves = -196 - variety(slot, 0, 56)
   live roofline = "M 0 {@eaves} {gable(variety(slot, 1, 4))}"
 
-  <g transform="translate({slot * house_width} 0)" class="paint-{slot.floor_mod(5)}">
+  <g transform="translate({slot * house_width} 0)" class="house paint-{slot.floor_mod(5)}">
     <path d="{@roofline} V 0 H 0 Z" class="wall"/>
     <path d={@roofline} class="roofline"/>
     <circle cx="95" cy={@eaves - 18} r="13" class="window"/>
@@ -46,14 +51,14 @@ view Casement(x: Int, y: Int) {
 view TownHall() {
   <g class="stone">
     <path
-      d="M -52 -280 V -372 H 52 V -280 Z M -270 0 V -250 L 0 -305 L 270 -250 V 0 Z"
+      d="M -52 -280 V -372 H 52 V -280 Z M -285 0 V -250 L 0 -305 L 285 -250 V 0 Z"
       class="wall"
     />
     <path d="M -62 -370 Q -50 -410 0 -428 Q 50 -410 62 -370 Z" class="trim"/>
-    <path d="M -280 -248 L 0 -300 L 280 -248 Z" class="roofline"/>
+    <path d="M -285 -248 L 0 -302 L 285 -248 Z" class="roofline"/>
     <circle cy="-337" r="26" class="window"/>
     <path d="M 11 -329 L 0 -337 L 17 -347" class="inked" fill="none"/>
-    <rect x="-270" y="-232" width="540" height="32" class="trim"/>
+    <rect x="-285" y="-232" width="570" height="32" class="trim"/>
     <text y="-210" class="shop-name">"LITTLE WOBBLING TOWN HALL"</text>
     for x in [-240, -160, -80, 80, 160, 240] {
       <rect x={x - 11} y="-200" width="22" height="200" class="column"/>

@@ -24,3 +24,18 @@ test "the band is drawn 220 centimeters closer once it has caught up" {
   wait(3s)
   expect tab.attribute(css(".band"), "transform") == "translate(44 0)"
 }
+
+test "no shop stands behind the town hall, and there's no gap beside it" {
+  set_time_limit(120s)
+  tab = start("Market Day")
+  tab.resize(900, 400)
+  tab.set_frame_rate(10)
+  tab.key_down("right")
+  wait(34s)
+  hall = tab.bounding_box(css(".stone .wall"))
+  gaps = tab.bounding_boxes(css(".house .wall")).map(house => {
+    max(house.x - (hall.x + hall.width), hall.x - (house.x + house.width))
+  })
+
+  expect gaps.all(gap => gap > -0.5) and gaps.count(gap => gap < 0.5) == 2
+}
