@@ -1,4 +1,4 @@
-// The carnival's three parades. A route is the same every time, but its proposals change.
+// The carnival's four parades. A route is the same every time, but its proposals change.
 import ./band { Pace }
 import ./goose { Goose }
 import ./parade { Parade }
@@ -12,9 +12,13 @@ pub table Day | weekday: Str | morning_after: Str | title: Str      | band_pace:
   market      | "Friday"     | "Saturday"         | "Market Day"    | 120
   goose_fair  | "Saturday"   | "Sunday"           | "Goose Fair"    | 280
   lanterns    | "Sunday"     | "Monday"           | "Lantern Night" | 440
+  polling     | "Monday"     | "Tuesday"          | "Polling Day"   | 280
 }
 
-pub fn Day.next(self) -> Day? { Day.all.get(Int(self) + 1) }
+// Polling Day only comes at the end of a term.
+pub const single_days: List<Day> = [:market, :goose_fair, :lanterns]
+
+pub fn Day.next_single(self) -> Day? { single_days.get(Int(self) + 1) }
 
 table Lane | across: Across {
   far      | -52 * centimeter
@@ -69,11 +73,24 @@ const lanterns_route: List<Sight> = [
   :petition(64, :good),
 ]
 
+// A term shuffles these proposals among their places.
+const polling_route: List<Sight> = [
+  :petition(10, :good),
+  :petition(20, :good),
+  :petition(30, :good),
+  :petition(40, :bad),
+  :petition(50, :bad),
+  :petition(60, :bad),
+  :petition(70, :thorny),
+  :petition(80, :thorny),
+]
+
 fn Day.route(self) -> List<Sight> {
   match self {
     :market => market_route
     :goose_fair => goose_fair_route
     :lanterns => lanterns_route
+    :polling => polling_route
   }
 }
 

@@ -39,5 +39,14 @@ test "no proposal comes up twice in a whole carnival" (seed: Int) {
     for it in day.parade(edit postbag).petitions { pleas.add(it.proposal.plea) }
   }
 
-  expect pleas.size == 6 + 8 + 11
+  expect pleas.size == 6 + 8 + 11 + 8
+}
+
+test "Polling Day has a petition every 10 meters, no geese, and Goose Fair's band" {
+  var postbag = Postbag(1)
+  parade = Day.polling.parade(edit postbag)
+  expect parade.petitions.map(it => it.at / meter) == [10, 20, 30, 40, 50, 60, 70, 80]
+  expect Merit.all.map(merit => parade.petitions.count(it => it.proposal.merit == merit))
+    == [3, 3, 2]
+  expect parade.geese.is_empty() and parade.band.pace == Day.goose_fair.band_pace
 }

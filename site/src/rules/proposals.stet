@@ -99,6 +99,22 @@ pub const all: List<Proposal> = [
     if_undecided: "House numbers not addressed",
   },
   Proposal {
+    merit: :good,
+    petitioner: "Mr. Scull, the ferryman",
+    plea: "Plug the hole in the ferry",
+    if_approved: "Ferry reaches far bank, to its surprise",
+    if_rejected: "Ferry passengers told to bring a towel",
+    if_undecided: "Ferry plan neither sinks nor swims",
+  },
+  Proposal {
+    merit: :good,
+    petitioner: "Granny Bobbin",
+    plea: "A bench at the top of the hill",
+    if_approved: "Bench installed; town takes it sitting down",
+    if_rejected: "Mayor will not stand for sitting",
+    if_undecided: "Hilltop bench sidelined",
+  },
+  Proposal {
     merit: :bad,
     petitioner: "Mr. Grumble",
     plea: "Abolish Saturdays",
@@ -193,6 +209,22 @@ pub const all: List<Proposal> = [
     if_approved: "Nobody has slept",
     if_rejected: "Dawn to arrive quietly as usual",
     if_undecided: "Pipers inflate and await orders",
+  },
+  Proposal {
+    merit: :bad,
+    petitioner: "Mr. Corner, the wheelwright",
+    plea: "Make all wheels square",
+    if_approved: "Wheels squared; nothing has rolled downhill since",
+    if_rejected: "Mayor declines to reinvent wheel",
+    if_undecided: "Wheel debate goes round in circles",
+  },
+  Proposal {
+    merit: :bad,
+    petitioner: "Madame Brine",
+    plea: "Keep a shark in the town baths",
+    if_approved: "Swimming records tumble at town baths",
+    if_rejected: "Shark asked to hand back its towel",
+    if_undecided: "Bathers tread water as mayor thinks it over",
   },
   Proposal {
     merit: :thorny,

@@ -135,7 +135,7 @@ view NextSteps(paper: Newspaper) {
   }
 
   <div class="next-steps">
-    if game.day.next() is some(next) {
+    if game.day.next_single() is some(next) {
       <button class="primary" on.click={game.start(next)}>"Next: {next.title}"</button>
     }
     <button on.click={game.start(game.day)}>"Walk it again"</button>

@@ -1,6 +1,6 @@
 // The first screen, which explains the game and offers the three parades.
 import ../game
-import ../rules/day { Day }
+import ../rules/day { Day, single_days }
 import ../saved
 import ./stars { Stars }
 
@@ -8,6 +8,7 @@ table teaser(day: Day) -> Str {
   :market     => "Start here, with a gentle stroll."
   :goose_fair => "Geese in the road, and a trap."
   :lanterns   => "A packed route and a quick band."
+  :polling    => "No hints from the clerk."
 }
 
 pub view Poster() {
@@ -34,7 +35,7 @@ pub view Poster() {
       </li>
     </ul>
     <div class="days">
-      for day in Day.all { <Ticket day={day}/> }
+      for day in single_days { <Ticket day={day}/> }
     </div>
   </section>
 }
