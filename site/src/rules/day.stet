@@ -4,7 +4,7 @@ import ./goose { Goose }
 import ./parade { Parade }
 import ./petition { Petition }
 import ./postbag { Postbag }
-import ./proposal { Merit }
+import ./proposal { Merit, Proposal }
 import ./units { centimeter, meter }
 import ./walker { Across }
 
@@ -94,16 +94,44 @@ fn Day.route(self) -> List<Sight> {
   }
 }
 
-pub fn Day.parade(self, edit postbag: Postbag) -> Parade {
-  var petitions = List<Petition>(), geese = List<Goose>()
-  for sight in @route() {
-    match sight {
-      :petition(meters, merit) => {
-        petitions.push(Petition { proposal: postbag.draw(merit), at: meters * meter })
-      }
-      :goose(meters, lane) => geese.push(Goose { at: meters * meter, across: lane.across })
-    }
+// Draws a proposal for each of the day's ordinary petitions.
+pub fn Day.draw(self, edit postbag: Postbag) -> List<Proposal> {
+  @merits().map(merit => postbag.draw(merit))
+}
+
+pub fn Day.merits(self) -> List<Merit> { @stops().map(((_, merit)) => merit) }
+
+fn Day.stops(self) -> List<(Int, Merit)> {
+  @route()
+    .filter_map(sight => if sight is :petition(meters, merit) { (meters, merit) } else { none })
+}
+
+pub fn Day.geese(self) -> List<Goose> {
+  @route().filter_map(sight => {
+    :goose(meters, lane) = sight else return none
+    Goose { at: meters * meter, across: lane.across }
+  })
+}
+
+const meters_between_appeals = 10
+
+// There's an ordinary proposal for each of the route's places, and the appeals come after them.
+pub fn Day.petitions(self, ordinary: [Proposal], appeals: [Proposal]) -> List<Petition> {
+  var petitions = List<Petition>(), last_meters = 0
+  for place, (meters, _) in @stops() {
+    petitions.push(Petition { proposal: ordinary[place], at: meters * meter })
+    last_meters = meters
   }
 
-  Parade(petitions, geese, @band_pace)
+  for proposal in appeals {
+    last_meters += meters_between_appeals
+    petitions.push(Petition { proposal, at: last_meters * meter, is_appeal: true })
+  }
+
+  petitions
+}
+
+// A parade that's walked by itself, outside a term.
+pub fn Day.parade(self, edit postbag: Postbag) -> Parade {
+  Parade(@petitions(@draw(edit postbag), []), @geese(), @band_pace)
 }

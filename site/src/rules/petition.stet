@@ -6,7 +6,7 @@ import ./proposal { Outcome, Proposal, outcome_of }
 pub type Along = Int where it > 0
 
 // `heard` is the head as it was when the mayor passed.
-pub data Petition { proposal: Proposal, at: Along, heard: Head? = none }
+pub data Petition { proposal: Proposal, at: Along, is_appeal: Bool = false, heard: Head? = none }
 
 pub fn Petition.answer(self) -> Answer? {
   claim if @heard is some(head) { result == head.answer() } else { result is none }

@@ -1,8 +1,10 @@
 // Helpers that the tests of the rules share.
-import ./head { Head }
+import ./head { Answer, Head }
 import ./parade { Parade }
 import ./petition { Petition }
 import ./proposal { Merit, Proposal }
+import ./statute_book { Decision }
+import ./term { Minutes, Term }
 import ./units { meter, ticks_per_second }
 import ./walker { Controls, Walker }
 
@@ -44,4 +46,31 @@ pub fn Figure.hold(edit self, controls: Controls, time: Duration) {
     @head = @head.after(walker.jolt_since(@walker))
     @walker = walker
   }
+}
+
+pub fn next_parade(term: Term) -> Parade { term.next_parade() else panic("the term is over") }
+
+// Enters the next parade without walking it. Each letter answers one petition: a for approved, r
+// for rejected, u for undecided and w for whatever is wise. Any petitions after them are wise too.
+pub fn decide(edit term: Term, letters: Str = "", geese: Int = 0) {
+  day = term.next_day() else panic("the term is over")
+  var decisions = List<Decision>()
+  for place, Petition { proposal, .. } in next_parade(term).petitions {
+    given = Answer.all.first_where(it => letters.bytes.get(place) == it.name[0])
+    decisions.push(Decision { proposal, day, answer: given else proposal.merit.wise_answer })
+  }
+
+  if not term.enter(Minutes { decisions, geese_startled: geese }) { panic("they were refused") }
+}
+
+// Holding the right arrow throughout gives these answers, and startles these geese.
+const strolls: List<(Text, Int)> = [
+  ("uuuuuu", 0), ("aauuuuaauuu", 3), ("uuuuuaaauuuuuu", 2), ("uuuuuuuuuuu", 0),
+]
+
+pub fn strolled_term(parades: Int) -> Term {
+  var term = Term(1)
+  for (letters, geese) in strolls[..parades] { decide(edit term, letters: letters, geese: geese) }
+
+  term
 }

@@ -1,0 +1,96 @@
+// A term in office: four parades in order, and all that's been decided in them.
+import random
+import ./day { Day }
+import ./parade { Parade }
+import ./petition { Petition }
+import ./postbag { Postbag }
+import ./proposal { Proposal }
+import ./statute_book { Decision, Entry }
+
+// What counts from a parade that has reached the town hall.
+pub data Minutes { decisions: List<Decision>, geese_startled: Int }
+
+pub fn minutes_of(day: Day, parade: Parade) -> Minutes? {
+  // Nothing counts short of the town hall. From there on, every petition does, with the answer that
+  // his head gave it.
+  claim (result is none) == not parade.is_over()
+  claim if result is some(minutes) {
+    minutes.geese_startled == parade.geese.count(goose => goose.startled_at is not none)
+      and minutes.decisions.size == parade.petitions.size
+      and every place, petition in parade.petitions {
+        petition.heard is some(head)
+          and minutes.decisions[place]
+            == Decision { proposal: petition.proposal, day, answer: head.answer() }
+      }
+  }
+
+  if not parade.is_over() { return none }
+  var decisions = List<Decision>()
+  for petition in parade.petitions {
+    decisions.push(Decision { proposal: petition.proposal, day, answer: try petition.answer() })
+  }
+
+  Minutes { decisions, geese_startled: parade.geese_startled() }
+}
+
+// Both lists are in the order of the days. The agenda has each day's ordinary proposals, which are
+// drawn at the outset, so that a parade that's left comes again as it was.
+pub type Term { pub readonly agenda: List<List<Proposal>>, pub readonly finished: List<Minutes> }
+  claim @finished.size <= Day.all.size
+  // No parade counts twice, or out of its turn.
+  claim every turn, minutes in @finished {
+    every decision in minutes.decisions { Int(decision.day) == turn }
+  }
+  claim every minutes in @finished { minutes.geese_startled >= 0 }
+  // Nothing changes the proposals to come.
+  claim every method { @agenda == old @agenda }
+
+pub fn Term.new(seed: Int) -> Term {
+  claim result.finished.is_empty()
+
+  var postbag = Postbag(seed)
+  var agenda = Day.all.map(day => day.draw(edit postbag))
+
+  // Otherwise a proposal's place would give its merit away.
+  var generator = random.stream(seed, 1)
+  generator.shuffle(edit agenda[Int(Day.polling)])
+  Term { agenda, finished: [] }
+}
+
+// This is none once he has only the voters left to face.
+pub fn Term.next_day(self) -> Day? { Day.all.get(@finished.size) }
+
+pub fn Term.decisions(self) -> List<Decision> { @finished.flat_map(minutes => minutes.decisions) }
+
+pub fn Term.book(self) -> List<Entry> { statute_book.compile(@decisions()) }
+
+fn Term.petitions_for(self, day: Day) -> List<Petition> {
+  appeals = statute_book.appeals(@book()).map(entry => entry.proposal)
+  day.petitions(@agenda[Int(day)], appeals)
+}
+
+pub fn Term.next_parade(self) -> Parade? {
+  day = try @next_day()
+  Parade(@petitions_for(day), day.geese(), day.band_pace)
+}
+
+// Whether these could be the minutes of the next unfinished parade.
+fn Term.is_awaiting(self, minutes: Minutes) -> Bool {
+  day = @next_day() else return false
+  minutes.decisions.all(it => it.day == day)
+    and minutes.decisions.map(it => it.proposal) == @petitions_for(day).map(it => it.proposal)
+    and 0 <= minutes.geese_startled <= day.geese().size
+}
+
+// Returns false for a parade that has been entered already, or that's from another term.
+pub fn Term.enter(edit self, minutes: Minutes) -> Bool {
+  claim result == old @is_awaiting(minutes)
+  claim @finished == if result { old @finished + [minutes] } else { old @finished }
+  claim if any decision in minutes.decisions { Int(decision.day) < old @finished.size } {
+    not result
+  }
+
+  if not @is_awaiting(minutes) { return false }
+  @finished.push(minutes)
+  true
+}
