@@ -1,7 +1,7 @@
 // The next morning's paper.
 import ./head { Answer, Head }
 import ./parade { Parade }
-import ./proposal { Outcome, Proposal, outcome_of }
+import ./proposal { Outcome, Proposal, approval_for, outcome_of }
 
 // `position` is the petition's place in the parade's list, and `head` is what it saw.
 pub data Story { key position: Int, proposal: Proposal, head: Head, answer: Answer }
@@ -61,14 +61,12 @@ pub fn Newspaper.count(self, outcome: Outcome) -> Int {
   @stories.count(story => story.outcome() == outcome)
 }
 
-// The mayor's approval in percent. It's rounded down, so only a faultless parade gets 100.
 pub fn Newspaper.approval(self) -> Int {
   claim 0 <= result <= 100
   claim (result == 100)
     == every story in @stories { story.answer == story.proposal.merit.wise_answer }
 
-  if @stories.is_empty() { return 100 }
-  @stories.sum(story => story.outcome().points) / @stories.size
+  approval_for(@stories.map(story => story.outcome()))
 }
 
 pub table reputation(approval: Int) -> Str {

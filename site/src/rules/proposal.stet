@@ -47,3 +47,12 @@ claim every merit: Merit {
     (outcome_of(merit, answer) == :wise) == (answer == merit.wise_answer)
   }
 }
+
+// The mayor's approval in percent. It's rounded down, so only a faultless record gets 100.
+pub fn approval_for(outcomes: [Outcome]) -> Int {
+  claim 0 <= result <= 100
+  claim (result == 100) == every outcome in outcomes { outcome == :wise }
+
+  if outcomes.is_empty() { return 100 }
+  outcomes.sum(outcome => outcome.points) / outcomes.size
+}

@@ -1,0 +1,42 @@
+// The count that ends a term.
+import ./proposal { approval_for }
+import ./term { Term }
+
+pub type Ending = statue | reelected | goose_wins
+
+// Other files can only get one from `hold`. `approval` is the statute book's.
+pub type Election { pub readonly approval: Int, pub readonly geese_startled: Int }
+  claim 0 <= @approval <= 100 and @geese_startled >= 0
+
+// There's no election until Polling Day is over.
+pub fn hold(term: Term) -> Election? {
+  claim (result is none) == (term.finished.size < 4)
+  claim if result is some(election) {
+    election.approval == approval_for(term.book().map(entry => entry.outcome()))
+      and election.geese_startled == term.finished.sum(minutes => minutes.geese_startled)
+  }
+
+  if term.next_day() is not none { return none }
+  Election {
+    approval: approval_for(term.book().map(entry => entry.outcome())),
+    geese_startled: term.finished.sum(minutes => minutes.geese_startled),
+  }
+}
+
+pub fn Election.vote(self) -> Int {
+  claim result == if @geese_startled > @approval { 0 } else { @approval - @geese_startled }
+  claim 0 <= result <= @approval
+
+  max(0, @approval - @geese_startled)
+}
+
+pub fn Election.ending(self) -> Ending {
+  claim (result == :statue) == (@approval - @geese_startled >= 95)
+  claim (result == :goose_wins) == (@approval - @geese_startled < 80)
+
+  match @vote() {
+    95..=100 => :statue
+    80..=94 => :reelected
+    else => :goose_wins
+  }
+}
