@@ -25,8 +25,13 @@ claim never uses Spring.after except [Parade.tick]
 claim never uses Carnival.go_on except [game.go_on]
 
 // No screen can make up a parade or a paper of its own.
-claim never uses Parade.new except [Carnival.new, Carnival.start, Carnival.go_to_poster]
+claim never uses Parade.new
+  except [Carnival.new, Carnival.start, Carnival.serve, Carnival.go_to_poster]
 claim never uses newspaper.print except [Carnival.go_to_press, Carnival.approval]
+
+// Only reaching the town hall earns a rating, or enters a parade in the term.
+claim never uses saved.record_approval except [game.record_parade]
+claim never uses saved.enter_parade except [game.record_parade]
 
 type Shortcut = pause | restart | mute
 
@@ -48,7 +53,7 @@ fn press_key(event: KeyEvent) {
   if event.repeat { return }
   match shortcut {
     :pause => toggle_pause()
-    :restart => game.start(game.day)
+    :restart => game.restart()
     :mute => saved.toggle_sound()
   }
 }

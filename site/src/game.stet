@@ -2,6 +2,7 @@
 import ./input
 import ./rules/carnival { Carnival }
 import ./rules/day { Day }
+import ./rules/term { minutes_of }
 import ./rules/units { ticks_per_second }
 import ./saved
 
@@ -18,8 +19,21 @@ var carnival = Carnival(Random.below(1_000_000))
 pub live phase = @carnival.phase
 pub live day = @carnival.day
 pub live parade = @carnival.parade
+pub live term = @carnival.term
+pub live can_restart = @carnival.can_restart()
 
 pub fn start(chosen: Day) { @carnival.start(chosen) }
+
+pub fn restart() { @carnival.restart() }
+
+pub fn begin_term() {
+  saved.begin_term(Random.below(1_000_000_000))
+  continue_term()
+}
+
+pub fn continue_term() {
+  if saved.current_term is some(current) { @carnival.serve(current) } else { go_to_poster() }
+}
 
 // What's held stays held, so that he can go on at once.
 pub fn pause() {
@@ -69,11 +83,24 @@ task march {
 
 pub live is_at_town_hall = @carnival.is_at_town_hall()
 
+// A pause during the bow brings this round again, and neither kind of record counts it twice.
+fn record_parade() {
+  // A single parade never touches a term, nor a term a best rating.
+  claim if @carnival.term is none { saved.enter_parade never called }
+  claim if @carnival.term is not none { saved.record_approval never called }
+
+  if @carnival.term is none {
+    if @carnival.approval() is some(approval) { saved.record_approval(@day, approval) }
+  } else if minutes_of(@day, @parade) is some(minutes) {
+    saved.enter_parade(minutes)
+  }
+}
+
 task go_to_press {
   run while @is_at_town_hall
 
   // The player needn't stay for the paper.
-  if @carnival.approval() is some(approval) { saved.record_approval(@day, approval) }
+  record_parade()
   await sleep(curtain_call)
 
   // The buttons are about to go, and can't then report a finger that's lifted.

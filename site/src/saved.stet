@@ -2,6 +2,8 @@
 import json { Json }
 import storage
 import ./rules/day { Day }
+import ./rules/term { Minutes, Term }
+import ./rules/term_record { TermRecord }
 
 pub type Approval = Int where 0 <= it <= 100
 
@@ -45,6 +47,23 @@ pub fn best_approval(day: Day) -> Approval? { @records.value.best(day) }
 
 pub fn record_approval(day: Day, approval: Approval) {
   @records.change(it => it.record(day, approval))
+}
+
+// This has a slot of its own, so that damage to it costs no rating.
+live term_slot = storage.slot<TermRecord?>("term", none)
+
+pub live current_term = @term_slot.value?.term()
+
+// Another tab may have begun one a moment ago, which is then the one to serve.
+pub fn begin_term(seed: Int) {
+  @term_slot.change(it => if it?.term() is none { it = TermRecord(Term(seed)) })
+}
+
+pub fn enter_parade(minutes: Minutes) {
+  @term_slot.change(it => {
+    var newest = it?.term() else return
+    if newest.enter(minutes) { it = TermRecord(newest) }
+  })
 }
 
 live mute_setting = storage.slot("muted", false)

@@ -4,6 +4,7 @@ import ./head { Head }
 import ./newspaper { Newspaper, is_report_of }
 import ./parade { Parade, hears_only_in_passing }
 import ./postbag { Postbag }
+import ./term { Term }
 import ./units { ticks_per_second }
 import ./walker { Controls, Walker }
 
@@ -15,6 +16,8 @@ pub type Carnival {
   pub readonly phase: Phase,
   pub readonly day: Day,
   pub readonly parade: Parade,
+  // The term as it stood when this parade started. It's none for a single parade.
+  pub readonly term: Term? = none,
   postbag: Postbag,
 }
   // The paper that's being read is about the parade that was just walked.
@@ -22,17 +25,19 @@ pub type Carnival {
   // The bow never waits, so the paper comes out by itself.
   claim if @phase is :waiting { not @parade.is_over() }
   // Only a tick or a fresh start changes the parade, and so the head or a decision.
-  claim every method except [tick, start, go_to_poster] { @parade == old @parade }
-  claim every method except [start] { @day == old @day }
+  claim every method except [tick, start, serve, restart, go_to_poster] { @parade == old @parade }
+  claim every method except [start, serve, restart] { @day == old @day }
+  // A parade can't join a term, or drop out of one, halfway.
+  claim every method except [start, serve, go_to_poster] { @term == old @term }
   // Short of starting over or leaving, nothing moves him backward or takes back a decision.
-  claim every method except [start, go_to_poster] {
+  claim every method except [start, serve, restart, go_to_poster] {
     @parade.walker.distance >= old @parade.walker.distance
       and every i, before in old @parade.petitions {
         before.heard is none or @parade.petitions.get(i) == before
       }
   }
   // The end of a pause never sets him marching toward a petition by itself.
-  claim every method except [start, go_on] {
+  claim every method except [start, serve, restart, go_on] {
     if @phase is :marching and not @parade.is_over() { old @phase is :marching }
   }
 
@@ -49,11 +54,39 @@ spec fn is_fresh(parade: Parade) -> Bool {
 }
 
 pub fn Carnival.start(edit self, day: Day) {
-  claim @phase is :marching and @day == day and is_fresh(@parade)
+  claim @phase is :marching and @day == day and is_fresh(@parade) and @term is none
 
   @phase = :marching
   @day = day
   @parade = day.parade(edit @postbag)
+  @term = none
+}
+
+// Starts the term's next unfinished parade.
+pub fn Carnival.serve(edit self, term: Term) {
+  claim if term.next_day() is some(day) {
+    @phase is :marching and @day == day and is_fresh(@parade) and @term == term
+  }
+
+  (some(day), some(parade)) = (term.next_day(), term.next_parade()) else return
+  @phase = :marching
+  @day = day
+  @parade = parade
+  @term = term
+}
+
+pub fn Carnival.can_restart(self) -> Bool { @term is none or not @parade.is_over() }
+
+pub fn Carnival.restart(edit self) {
+  // From the town hall on, a term's parade can't be started over.
+  claim if old @term is not none and old @parade.is_over() {
+    identical(self, old self)
+  } else {
+    is_fresh(@parade)
+  }
+
+  if not @can_restart() { return }
+  if copy @term is some(term) { @serve(term) } else { @start(@day) }
 }
 
 pub fn Carnival.pause(edit self) {
@@ -78,10 +111,11 @@ pub fn Carnival.go_on(edit self) {
 }
 
 pub fn Carnival.go_to_poster(edit self) {
-  claim @phase is :choosing and is_fresh(@parade)
+  claim @phase is :choosing and is_fresh(@parade) and @term is none
 
   @phase = :choosing
   @parade = rehearsal()
+  @term = none
 }
 
 // Beside the poster, the mayor shows what he can do in a street with no petitions.

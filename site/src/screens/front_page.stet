@@ -4,6 +4,7 @@ import ../game
 import ../rules/head { Answer }
 import ../rules/newspaper { Newspaper, Story }
 import ../rules/proposal { Outcome }
+import ../saved
 import ../wording
 import ./stars { Stars }
 
@@ -135,10 +136,14 @@ view NextSteps(paper: Newspaper) {
   }
 
   <div class="next-steps">
-    if game.day.next_single() is some(next) {
-      <button class="primary" on.click={game.start(next)}>"Next: {next.title}"</button>
+    if game.term is none {
+      if game.day.next_single() is some(next) {
+        <button class="primary" on.click={game.start(next)}>"Next: {next.title}"</button>
+      }
+      <button on.click={game.restart()}>"Walk it again"</button>
+    } else if saved.current_term?.next_day() is some(next) {
+      <button class="primary" on.click={game.continue_term()}>"Next: {next.title}"</button>
     }
-    <button on.click={game.start(game.day)}>"Walk it again"</button>
     <button on.click={game.go_to_poster()}>"All parades"</button>
     <button on.click={copy_headlines()}>{@copy_label}</button>
   </div>

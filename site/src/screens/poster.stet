@@ -1,4 +1,4 @@
-// The first screen, which explains the game and offers the three parades.
+// The first screen, which explains the game and offers a term or the three single parades.
 import ../game
 import ../rules/day { Day, single_days }
 import ../saved
@@ -34,14 +34,33 @@ pub view Poster() {
         <span>"Walk evenly, and he’ll settle. Eventually."</span>
       </li>
     </ul>
+    <Office/>
     <div class="days">
       for day in single_days { <Ticket day={day}/> }
     </div>
   </section>
 }
 
+view Office() {
+  <div class="office">
+    if saved.current_term is some(term) {
+      <button class="primary" autofocus on.click={game.continue_term()}>"Continue the term"</button>
+      if term.next_day() is some(day) { <p>"Next is {day.title}. {teaser(day)}"</p> }
+    } else {
+      <button class="primary" autofocus={game.day == :polling} on.click={game.begin_term()}>
+        "Serve a term"
+      </button>
+      <p>"Four parades, and then the voters. Or walk just one:"</p>
+    }
+  </div>
+}
+
 view Ticket(day: Day) {
-  <button class="plain ticket {day.name}" autofocus={day == game.day} on.click={game.start(day)}>
+  <button
+    class="plain ticket {day.name}"
+    autofocus={day == game.day and saved.current_term is none}
+    on.click={game.start(day)}
+  >
     <span class="weekday">{day.weekday}</span>
     <strong>{day.title}</strong>
     <span class="teaser">{teaser(day)}</span>

@@ -52,7 +52,7 @@ pub view PauseDialog(...dialog) {
       <p>"A stop of about two seconds, or a sidestep of a little under one, can cancel itself."</p>
       <div class="row">
         <button class="primary" autofocus on.click={game.resume()}>"March on"</button>
-        <button on.click={game.start(game.day)}>"Start over"</button>
+        if game.can_restart { <button on.click={game.restart()}>"Start over"</button> }
         <button on.click={game.go_to_poster()}>"All parades"</button>
       </div>
     </div>

@@ -1,0 +1,86 @@
+// Leaving a term, and coming back to it.
+import test_tabs { css, wait }
+import ./playing { choose }
+import ./rules/samples { strolled_term }
+import ./serving {
+  continue_term, new_term, open_with, pleas, saved_form, saved_term, walk_to_paper,
+  walk_to_town_hall,
+}
+
+with test_tabs
+
+test "a parade counts from the town hall on, and until then comes again as it was" {
+  set_time_limit(300s)
+  tab = new_term()
+  walk_to_town_hall(tab)
+  tab.press("r")
+  expect tab.count(css(".confetti")) == 1 and tab.count(css(".stamp")) == 6
+  tab.reload()
+  after_market = saved_term(tab) else panic("it wasn't saved")
+  expect after_market.book().size == 6
+
+  tab.click("Continue the term")
+  asked = pleas(tab)
+  expect tab.texts(css("h1")) == ["Goose Fair"] and asked.size == 11
+  tab.key_down("right")
+  expect test_tabs.becomes_true(5s, () => tab.is_visible("HONK!"))
+  wait(10s)
+  tab.key_up("right")
+  expect tab.count(css(".stamp")) == 2
+  tab.press("r")
+  expect pleas(tab) == asked and tab.count(css(".stamp")) == 0 and saved_term(tab) == after_market
+
+  tab.click("Pause")
+  tab.click("All parades")
+  choose(tab, "Market Day")
+  walk_to_paper(tab)
+  expect tab.is_visible("Walk it again")
+  tab.reload()
+  expect tab.texts(css(".best")) == ["☆☆☆ 40%", "Play", "Play"]
+  tab.click("Continue the term")
+  expect pleas(tab) == asked and saved_term(tab) == after_market
+
+  // Only the three geese of the walk that's finished are counted.
+  walk_to_town_hall(tab)
+  expect saved_term(tab)?.finished.map(it => it.geese_startled) == [0, 3]
+}
+
+test "a pause during the bow can't start over or count twice, and leaving skips only the paper" {
+  set_time_limit(120s)
+  tab = continue_term(strolled_term(0))
+  tab.press("p")
+  expect tab.is_visible("Start over")
+  tab.press("p")
+  walk_to_town_hall(tab)
+  tab.press("p")
+  tab.press("p")
+  tab.press("p")
+  tab.press("r")
+  expect tab.texts(css("dialog button")) == ["March on", "All parades"]
+  tab.click("All parades")
+  expect saved_term(tab) == strolled_term(1) and tab.texts(css(".best")) == ["Play", "Play", "Play"]
+  tab.press("enter")
+  expect tab.texts(css("h1")) == ["Goose Fair"]
+}
+
+test "a term goes on in memory if it can't be saved" {
+  set_time_limit(120s)
+  tab = open_with(none)
+  tab.set_storage_full(true)
+  tab.click("Serve a term")
+  walk_to_paper(tab)
+  tab.click("Next: Goose Fair")
+  expect pleas(tab).size == 11 and saved_term(tab) is none
+}
+
+test "a damaged term counts as none, and costs no best rating" {
+  whole = saved_form(strolled_term(2))
+  plea = strolled_term(0).agenda[0][0].plea
+  tab = open_with(each(whole.first_bytes(whole.size / 2), whole.replace(plea, "Abolish Mondays")))
+  tab.store(:local, "records", `{"best_approval":{"lanterns":81}}`)
+  tab.reload()
+  expect tab.texts(css(".office button")) == ["Serve a term"]
+  expect tab.texts(css(".best")) == ["Play", "Play", "★★☆ 81%"]
+  tab.click("Serve a term")
+  expect tab.texts(css("h1")) == ["Market Day"] and saved_term(tab)?.finished == []
+}
