@@ -1,4 +1,5 @@
-/* Market Day is in the morning, the Goose Fair at sunset, and Lantern Night after dark. */
+/* Market Day is in the morning, the Goose Fair at sunset, and Lantern Night after dark.
+   Polling Day is overcast. */
 .scene {
   --sky-top: #5db4e8;
   --sky-bottom: #ddf3f7;
@@ -46,4 +47,13 @@
   --sidewalk: #7d6c92;
   --road: #5d5078;
   --cobble: #675a82;
+}
+
+.scene.polling {
+  --sky-top: #8fa9c4;
+  --sky-bottom: #eef0e6;
+  --sun: #fffbe6;
+  --hill: #a5c2a0;
+  --dusk: #c9d2dc;
+  --dusk-share: 20%;
 }

@@ -17,6 +17,7 @@
 .approved { --tone: #12805f }
 .rejected { --tone: #c92f43 }
 .undecided { --tone: #5a55c4 }
+.impartial { --tone: #7b6f6b }
 
 .tag { padding: 0.1em 0.55em; border-radius: 5px; background: var(--tone); color: white; white-space: nowrap }
 

@@ -88,7 +88,7 @@ view Street() {
 
   <TopBar/>
   <Stage/>
-  <Dashboard parade={game.parade}/>
+  <Dashboard parade={game.parade} day={game.day}/>
   <Soundtrack/>
 
   // A keydown never leaves a dialog.

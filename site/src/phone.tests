@@ -2,6 +2,8 @@ import test_tabs { BoundingBox, BrowserTab, css, open_tab, wait }
 import ./playing { start }
 import ./rules/proposal { Merit, Proposal }
 import ./rules/proposals
+import ./rules/samples { strolled_term }
+import ./serving { continue_term }
 
 with test_tabs
 
@@ -89,6 +91,20 @@ fn misfits(tab: BrowserTab, width: Int, height: Int) -> List<Text> {
   if tab.bounding_box(css(".approved .track")).width < 40.0 { found.push("the gauges") }
   if tab.bounding_box(css(".band-gauge .track")).width < 30.0 { found.push("the band's gauge") }
   found.map(part => "{part} at {width} by {height}")
+}
+
+test "Lantern Night with three appeals fits each window, and so does Polling Day" {
+  set_time_limit(120s)
+  (parades, petitions) = each((2, 14), (3, 11))
+  tab = continue_term(strolled_term(parades))
+  for (width, height) in windows {
+    expect misfits(tab, width, height) == []
+    dots = tab.bounding_boxes(css(".progress li"))
+    expect dots.size == petitions and dots.all(dot => dot.width >= 15.0)
+    for other in tab.bounding_boxes(css(".top-bar :is(h1, button)")) {
+      expect not dots.any(dot => dot.overlaps(other))
+    }
+  }
 }
 
 test "the prompt to go on fits each window, and hides neither the mayor nor the road" {

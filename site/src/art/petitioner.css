@@ -7,6 +7,9 @@
 .frame { fill: var(--tone) }
 .placard text { fill: var(--ink); font: bold 26px var(--font-sans); text-anchor: middle }
 
+.appeal rect { fill: var(--ink) }
+.placard .appeal text { fill: var(--cream) }
+
 .stamp rect { fill: var(--tone); stroke: var(--cream); stroke-width: 4 }
 .stamp text { fill: white; font: bold 31px var(--font-sans); text-anchor: middle; text-transform: uppercase }
 

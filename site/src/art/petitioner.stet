@@ -1,7 +1,6 @@
 // A townsperson with a placard, and the line on the road where the mayor's answer is taken.
 import ../rules/head { Answer }
 import ../rules/petition { Petition }
-import ../rules/proposal { Proposal, outcome_of }
 import ../rules/units { in_centimeters }
 import ../wording
 import ./townsfolk { Mood, Person }
@@ -15,14 +14,20 @@ table mood_after(answer: Answer?) -> Mood {
   some(:undecided) => :puzzled
 }
 
-pub view Petitioner(petition: Petition) {
+table tone(hint: Answer?) -> Literal {
+  none             => "impartial"
+  some(:approved)  => "approved"
+  some(:rejected)  => "rejected"
+  some(:undecided) => "undecided"
+}
+
+pub view Petitioner(petition: Petition, hint: Answer?) {
   live answer = petition.answer()
-  live merit = petition.proposal.merit
 
   <g class="petitioner" transform="translate({in_centimeters(petition.at)} 0)">
-    <g class="chalk {@merit.wise_answer.name}" class.crossed={@answer is not none}>
+    <g class="chalk {tone(hint)}" class.crossed={@answer is not none}>
       <rect x="-8" y="526" width="16" height="160" rx="6"/>
-      <text x="-22" y="676">{wording.gesture(@merit.wise_answer)}</text>
+      if hint is some(wise) { <text x="-22" y="676">{wording.gesture(wise)}</text> }
     </g>
     <ellipse cx="-26" cy="514" rx="34" ry="6" class="shadow"/>
     <rect x="-4" y="180" width="8" height="296" rx="4" fill="#c98f52" class="inked"/>
@@ -32,23 +37,28 @@ pub view Petitioner(petition: Petition) {
       </Person>
     </g>
     <g transform="translate(0 122) rotate(-2)">
-      <Placard proposal={petition.proposal}/>
+      <Placard plea={petition.proposal.plea} hint={hint} is_appeal={petition.is_appeal}/>
       if @answer is some(given) { <Stamp answer={given}/> }
     </g>
-    if @answer is some(given) {
-      outcome = outcome_of(@merit, given)
+    if petition.outcome() is some(outcome) {
       <text x="260" y="400" class="cry {outcome.name}">{wording.exclamation(outcome)}</text>
     }
   </g>
 }
 
-view Placard(proposal: Proposal) {
-  live lines = wording.wrap(proposal.plea, placard_columns)
+view Placard(plea: Str, hint: Answer?, is_appeal: Bool) {
+  live lines = wording.wrap(plea, placard_columns)
 
-  <g class="placard {proposal.merit.wise_answer.name}">
+  <g class="placard {tone(hint)}">
     <rect x="-140" y="-60" width="280" height="120" rx="10" class="frame inked"/>
     <rect x="-131" y="-51" width="262" height="102" rx="4" fill="#fffaf0"/>
     for row, line in @lines key row { <text y={row * 30 - @lines.size * 15 + 24}>{line}</text> }
+    if is_appeal {
+      <g class="appeal">
+        <rect x="-66" y="54" width="132" height="38" rx="6" class="inked"/>
+        <text y="82">"Appeal"</text>
+      </g>
+    }
   </g>
 }
 

@@ -46,7 +46,7 @@ pub view Scene(parade: Parade, day: Day) {
     <g class="road" transform={@road.transform()}>
       <Road layer={@road}/>
       <Crowd layer={@road}/>
-      for position, petition in parade.petitions key position { <Petitioner petition={petition}/> }
+      for position, petition in parade.petitions key position { <Petitioner petition={petition} hint={day.hint(petition)}/> }
     </g>
     <Musicians band={parade.band} is_marching={@is_band_marching}/>
     <g transform={@road.transform()}><Geese parade={parade} is_near_side={false}/></g>

@@ -1,6 +1,7 @@
 // The carnival's four parades. A route is the same every time, but its proposals change.
 import ./band { Pace }
 import ./goose { Goose }
+import ./head { Answer }
 import ./parade { Parade }
 import ./petition { Petition }
 import ./postbag { Postbag }
@@ -19,6 +20,15 @@ pub table Day | weekday: Str | morning_after: Str | title: Str      | band_pace:
 pub const single_days: List<Day> = [:market, :goose_fair, :lanterns]
 
 pub fn Day.next_single(self) -> Day? { single_days.get(Int(self) + 1) }
+
+// The wise answer, if the clerk may let it show. On Polling Day he's impartial until it's too late.
+pub fn Day.hint(self, petition: Petition) -> Answer? {
+  claim (result is none) == (self == :polling and petition.heard is none)
+  claim if result is some(answer) { answer == petition.proposal.merit.wise_answer }
+
+  if self == :polling and petition.heard is none { return none }
+  petition.proposal.merit.wise_answer
+}
 
 table Lane | across: Across {
   far      | -52 * centimeter

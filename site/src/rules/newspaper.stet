@@ -1,10 +1,11 @@
 // The next morning's paper.
 import ./head { Answer, Head }
 import ./parade { Parade }
+import ./petition { Petition }
 import ./proposal { Outcome, Proposal, approval_for, outcome_of }
 
 // `position` is the petition's place in the parade's list, and `head` is what it saw.
-pub data Story { key position: Int, proposal: Proposal, head: Head, answer: Answer }
+pub data Story { key position: Int, proposal: Proposal, is_appeal: Bool, head: Head, answer: Answer }
 
 pub fn Story.headline(self) -> Str {
   claim if @answer == :approved { result == @proposal.if_approved }
@@ -33,7 +34,8 @@ pub fn print(parade: Parade) -> Newspaper? {
   var stories = List<Story>()
   for position, petition in parade.petitions {
     head = try petition.heard
-    stories.push(Story { position, proposal: petition.proposal, head, answer: head.answer() })
+    Petition { proposal, is_appeal, .. } = petition
+    stories.push(Story { position, proposal, is_appeal, head, answer: head.answer() })
   }
 
   stories.sort_by(story => story.outcome().points)
@@ -53,6 +55,7 @@ pub spec fn is_report_of(paper: Newspaper, parade: Parade) -> Bool {
 spec fn is_true_of(story: Story, parade: Parade) -> Bool {
   petition = parade.petitions.get(story.position) else return false
   story.proposal == petition.proposal
+    and story.is_appeal == petition.is_appeal
     and petition.heard == story.head
     and story.answer == story.head.answer()
 }

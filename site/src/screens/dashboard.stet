@@ -2,15 +2,16 @@
 import icons { Icon }
 import ../input { Move }
 import ../rules/band { Band, longest_gap }
+import ../rules/day { Day }
 import ../rules/head { Answer, Head, still_percent }
 import ../rules/parade { Parade }
 import ../rules/units { in_centimeters, meter }
 import ../wording
 
-pub view Dashboard(parade: Parade) {
+pub view Dashboard(parade: Parade, day: Day) {
   <footer class="dashboard">
     <Gauges head={parade.head} band={parade.band}/>
-    <ClerksNote parade={parade}/>
+    <ClerksNote parade={parade} day={day}/>
     <div class="feet">
       <FootButton move={:up} label="Sidestep up">
         <Icon name={icons.arrow_up}/>"Sidestep"
@@ -58,7 +59,7 @@ view Gauge(answer: Answer, percent: Int) {
   </div>
 }
 
-view ClerksNote(parade: Parade) {
+view ClerksNote(parade: Parade, day: Day) {
   live next = parade.next_petition()
 
   <div class="note">
@@ -66,13 +67,17 @@ view ClerksNote(parade: Parade) {
       <span class="distance">"{(petition.at - parade.walker.distance).ceil_div(meter)} m"</span>
     }
     <div role="status">
-      if @next?.proposal is some(proposal) {
-        wise = proposal.merit.wise_answer
+      if @next is some(petition) {
+        proposal = petition.proposal
         <p class="asker">"Next, from {proposal.petitioner}"</p>
         <p class="plea">{proposal.plea}</p>
         <p class="advice">
-          <strong class="tag {wise.name}">{wording.gesture(wise)}</strong>
-          " {wording.advice(proposal.merit)}"
+          if day.hint(petition) is some(wise) {
+            <strong class="tag {wise.name}">{wording.gesture(wise)}</strong>
+            " {wording.advice(proposal.merit)}"
+          } else {
+            "It’s Polling Day, so the clerk couldn’t possibly say."
+          }
         </p>
       } else {
         <p class="asker">"That was the last petition"</p>

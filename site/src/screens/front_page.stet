@@ -43,6 +43,7 @@ view Report(story: Story) {
   <p class="kicker">
     <strong class="ruling tag {story.answer.name}">{wording.ruling(story.answer)}</strong>
     <span class="opinion {@outcome.name}">"{wording.mark(@outcome)} {opinion(@outcome)}"</span>
+    if story.is_appeal { <span class="appeal">"Appeal"</span> }
   </p>
   <h2>{story.headline()}</h2>
   <p>

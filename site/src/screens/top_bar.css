@@ -1,6 +1,6 @@
 .top-bar {
   display: grid;
-  grid-template-columns: 1fr auto 1fr;
+  grid-template-columns: 1fr minmax(0, auto) 1fr;
   align-items: center;
   gap: 0.3rem 1rem;
   padding: 0.35rem 1rem;
@@ -9,12 +9,13 @@
 
 h1 { margin: 0; font: italic bold 1.4rem var(--font-heading); white-space: nowrap }
 
-.progress { display: flex; justify-content: center; gap: 0.3rem; margin: 0; padding: 0 }
+.progress { display: flex; align-items: center; justify-content: center; gap: min(0.3rem, 0.8vw); min-width: 0; margin: 0; padding: 0 }
 
 .progress li {
   display: grid;
   place-content: center;
   width: min(1.65rem, 6.6vw);
+  min-width: 0;
   aspect-ratio: 1;
   margin: 0;
   border-radius: 50%;
