@@ -42,6 +42,16 @@ pub fn pleas(tab: BrowserTab) -> List<Text> {
   })
 }
 
+pub data Statute { plea: Text, day: Text, answer: Text }
+
+// Opens the statute book, reads it and closes it again.
+pub fn read_book(tab: BrowserTab) -> List<Statute> {
+  tab.click("Statute book")
+  cells = tab.texts(css(".book td"))
+  tab.click("Close")
+  cells.chunks(3).map(row => Statute { plea: row[0], day: row[1], answer: row[2] })
+}
+
 pub fn walk_to_town_hall(tab: BrowserTab) {
   tab.key_down("right")
   while tab.count(css(".confetti")) == 0 { wait(1s) }

@@ -51,7 +51,7 @@ h3, .dateline, .kicker { font: bold 0.75rem var(--font-heading); letter-spacing:
 .in-brief { display: grid; align-content: center; gap: 0.3rem; background: #eee4ca }
 
 .next-steps { position: sticky; bottom: 0; display: flex; flex-wrap: wrap; justify-content: center; gap: 0.5rem; padding: 0.7rem; background: var(--ink) }
-.next-steps button { flex: 0 1 10.5rem }
+.next-steps > :global(button) { flex: 0 1 10.5rem }
 
 @media (max-width: 620px) {
   .stories > .lead { flex-direction: column; gap: 0.75rem }

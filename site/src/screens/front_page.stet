@@ -6,6 +6,7 @@ import ../rules/newspaper { Newspaper, Story }
 import ../rules/proposal { Outcome }
 import ../saved
 import ../wording
+import ./book { BookButton }
 import ./stars { Stars }
 
 const paper_name = "The Wobbling Bugle"
@@ -142,8 +143,11 @@ view NextSteps(paper: Newspaper) {
         <button class="primary" on.click={game.start(next)}>"Next: {next.title}"</button>
       }
       <button on.click={game.restart()}>"Walk it again"</button>
-    } else if saved.current_term?.next_day() is some(next) {
-      <button class="primary" on.click={game.continue_term()}>"Next: {next.title}"</button>
+    } else if saved.current_term is some(term) {
+      if term.next_day() is some(next) {
+        <button class="primary" on.click={game.continue_term()}>"Next: {next.title}"</button>
+      }
+      <BookButton term={term}/>
     }
     <button on.click={game.go_to_poster()}>"All parades"</button>
     <button on.click={copy_headlines()}>{@copy_label}</button>

@@ -30,7 +30,7 @@ h1 span { display: block; rotate: -2deg; color: #c92f43; font-size: 1.55em; font
 .lessons .tag { text-align: center }
 
 .office { display: flex; flex-wrap: wrap; justify-content: center; gap: 0.4em 0.5em }
-.office button { height: auto; min-height: 2.4em; padding: 0.3em 0.8em; border: 2px solid var(--ink); border-radius: 0.7em; font-size: inherit; font-weight: bold }
+.office > :global(button) { height: auto; min-height: 2.4em; padding: 0.3em 0.8em; border: 2px solid var(--ink); border-radius: 0.7em; font-size: inherit; font-weight: bold }
 .office .primary { flex: 1; font: bold 1.2em var(--font-heading) }
 .office p { flex-basis: 100%; font-size: 0.85em }
 

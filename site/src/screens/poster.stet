@@ -2,6 +2,7 @@
 import ../game
 import ../rules/day { Day, single_days }
 import ../saved
+import ./book { BookButton }
 import ./stars { Stars }
 
 table teaser(day: Day) -> Str {
@@ -45,6 +46,7 @@ view Office() {
   <div class="office">
     if saved.current_term is some(term) {
       <button class="primary" autofocus on.click={game.continue_term()}>"Continue the term"</button>
+      <BookButton term={term}/>
       if term.next_day() is some(day) { <p>"Next is {day.title}. {teaser(day)}"</p> }
     } else {
       <button class="primary" autofocus={game.day == :polling} on.click={game.begin_term()}>

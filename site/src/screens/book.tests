@@ -1,0 +1,40 @@
+import test_tabs { css }
+import ../rules/samples { strolled_term }
+import ../serving { open_with, read_book, saved_form }
+
+with test_tabs
+
+test "the book lists each proposal once, with its first day and its latest answer" {
+  term = strolled_term(4)
+  book = read_book(open_with(saved_form(term)))
+  expect book.map(it => it.plea) == term.agenda.flat_map(day => day.map(it => it.plea))
+
+  days: List<(Text, Int)> = [
+    ("Market Day", 6), ("Goose Fair", 8), ("Lantern Night", 11), ("Polling Day", 8),
+  ]
+  expect book.map(it => it.day) == days.flat_map(((day, count)) => List.filled(count, day))
+
+  // Four that he approved were left undecided on appeal.
+  expect book.map(it => it.answer[..1]).join("")
+    == "UUUUUU" + "AUUUUUAU" + "UUUUUUAUUUU" + "UUUUUUUU"
+}
+
+test "an empty book says why, and Escape closes it" {
+  tab = open_with(saved_form(strolled_term(0)))
+  tab.click("Statute book")
+  expect tab.is_visible("Nothing is entered until he first reaches the town hall.")
+  tab.press("escape")
+  expect tab.count(css(".book")) == 0 and tab.is_focused("Statute book")
+}
+
+test "a full book fits a small screen" {
+  set_time_limit(120s)
+  tab = open_with(saved_form(strolled_term(4)))
+  tab.click("Statute book")
+  for (width, height) in [(320, 568), (480, 320)] {
+    tab.resize(width, height)
+    book = tab.bounding_box(css(".book"))
+    expect book.y >= 0.0 and book.y + book.height <= F64(height)
+    expect not tab.overflows_horizontally(css(".book, .statutes"))
+  }
+}
