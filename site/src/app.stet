@@ -1,5 +1,6 @@
 // A game in which the player walks a papier-mache mayor, whose springy head makes the laws.
 import browser
+import widgets/dialog { ConfirmDialog }
 import widgets/shortcuts { Command }
 import ./art/confetti { Confetti }
 import ./art/scene { Scene }
@@ -13,6 +14,7 @@ import ./saved
 import ./screens/dashboard { Dashboard }
 import ./screens/front_page { MorningAfter }
 import ./screens/poster { Poster }
+import ./screens/result { ElectionResult }
 import ./screens/top_bar { PauseDialog, TopBar }
 import ./sound/soundtrack { Soundtrack }
 
@@ -32,6 +34,9 @@ claim never uses newspaper.print except [Carnival.go_to_press, Carnival.approval
 // Only reaching the town hall earns a rating, or enters a parade in the term.
 claim never uses saved.record_approval except [game.record_parade]
 claim never uses saved.enter_parade except [game.record_parade]
+
+// A term is only forgotten on resigning, or on going on from its result.
+claim never uses saved.forget_term except [game.resign, game.end_term]
 
 type Shortcut = pause | restart | mute
 
@@ -73,9 +78,10 @@ fn press_escape(event: browser.KeyboardEvent) {
 view Page() {
   <main class="light" on.keydown={press_key(event)} on.keyup={input.release_key(event)}>
     match game.phase {
-      :choosing => <div class="lobby"><Stage/><Poster/></div>
+      :choosing => <div class="lobby"><Stage/><Poster/><ConfirmDialog/></div>
       :marching | :paused | :waiting => <Street/>
       :reading(paper) => <MorningAfter paper={paper}/>
+      :facing_voters(election) => <ElectionResult election={election}/>
     }
   </main>
 }

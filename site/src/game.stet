@@ -1,4 +1,5 @@
 // The state of the game, and the loop that moves it on.
+import widgets/dialog
 import ./input
 import ./rules/carnival { Carnival }
 import ./rules/day { Day }
@@ -33,6 +34,37 @@ pub fn begin_term() {
 
 pub fn continue_term() {
   if saved.current_term is some(current) { @carnival.serve(current) } else { go_to_poster() }
+}
+
+pub fn end_term() {
+  claim before saved.forget_term(ended) { ended.next_day() is none }
+
+  if @carnival.term is some(served) and served.next_day() is none { saved.forget_term(served) }
+  go_to_poster()
+}
+
+pub action resign() {
+  skip if running
+  claim before saved.forget_term(_) { dialog.confirm returned true }
+
+  current = saved.current_term else return
+  is_sure = await dialog.confirm(
+    "Resign as mayor?",
+    detail: "This term and its statute book will be forgotten. Your best ratings are kept.",
+    accept: "Yes, resign",
+    decline: "Stay in office",
+    is_destructive: true,
+  )
+  if is_sure { saved.forget_term(current) }
+}
+
+live is_over = @parade.is_over()
+
+// Another tab has finished this parade or ended the term, so nothing that's done here could count.
+task leave_when_overtaken {
+  run while @term is not none and not @is_over and saved.current_term != @term
+
+  go_to_poster()
 }
 
 // What's held stays held, so that he can go on at once.

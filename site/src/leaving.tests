@@ -1,7 +1,8 @@
 // Leaving a term, and coming back to it.
-import test_tabs { css, wait }
+import test_tabs { becomes_true, css, open_tab, wait }
 import ./playing { choose }
 import ./rules/samples { strolled_term }
+import ./rules/term { Term }
 import ./serving {
   continue_term, new_term, open_with, pleas, saved_form, saved_term, walk_to_paper,
   walk_to_town_hall,
@@ -23,7 +24,7 @@ test "a parade counts from the town hall on, and until then comes again as it wa
   asked = pleas(tab)
   expect tab.texts(css("h1")) == ["Goose Fair"] and asked.size == 11
   tab.key_down("right")
-  expect test_tabs.becomes_true(5s, () => tab.is_visible("HONK!"))
+  expect becomes_true(5s, () => tab.is_visible("HONK!"))
   wait(10s)
   tab.key_up("right")
   expect tab.count(css(".stamp")) == 2
@@ -83,4 +84,61 @@ test "a damaged term counts as none, and costs no best rating" {
   expect tab.texts(css(".best")) == ["Play", "Play", "★★☆ 81%"]
   tab.click("Serve a term")
   expect tab.texts(css("h1")) == ["Market Day"] and saved_term(tab)?.finished == []
+}
+
+test "resigning asks first, and forgets the term but no best rating" {
+  tab = open_with(saved_form(strolled_term(2)))
+  tab.store(:local, "records", `{"best_approval":{"lanterns":81}}`)
+  tab.click("Resign")
+  if each(true, false) { tab.click("Stay in office") } else { tab.press("escape") }
+  expect tab.is_visible("Continue the term") and saved_term(tab) == strolled_term(2)
+
+  tab.click("Resign")
+  tab.click("Yes, resign")
+  for _ in 0..2 {
+    expect tab.texts(css(".office button")) == ["Serve a term"]
+    expect tab.texts(css(".best")) == ["Play", "Play", "★★☆ 81%"]
+    tab.reload()
+  }
+}
+
+test "a parade that two tabs walk at once counts only once" {
+  set_time_limit(120s)
+  first = continue_term(strolled_term(0))
+  second = open_tab("/")
+  second.set_frame_rate(10)
+  second.click("Continue the term")
+  first.key_down("right")
+  wait(each(0s, 2s))
+  second.key_down("right")
+  wait(40s)
+  expect saved_term(first) == strolled_term(1)
+  expect first.is_visible("Next: Goose Fair") or first.is_visible("Continue the term")
+  expect second.is_visible("Next: Goose Fair") or second.is_visible("Continue the term")
+}
+
+test "a parade isn't entered over what another tab has saved, even if this one hasn't heard" {
+  set_time_limit(120s)
+  elsewhere = each(some(strolled_term(2)), some(Term(2)), none)
+  tab = continue_term(strolled_term(0))
+  tab.store(:local, "term", elsewhere.map(term => saved_form(term)), is_heard: false)
+  tab.key_down("right")
+  wait(40s)
+  expect saved_term(tab) == elsewhere
+}
+
+test "a parade is left once another tab has resigned" {
+  tab = continue_term(strolled_term(1))
+  other = open_tab("/")
+  other.click("Resign")
+  other.click("Yes, resign")
+  expect tab.texts(css(".office button")) == ["Serve a term"]
+}
+
+test "a resignation spares a term that another tab has begun meanwhile" {
+  tab = open_with(saved_form(strolled_term(1)))
+  tab.click("Resign")
+  tab.store(:local, "term", saved_form(Term(2)))
+  tab.click("Yes, resign")
+  expect saved_term(tab) == Term(2)
 }

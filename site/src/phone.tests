@@ -3,7 +3,7 @@ import ./playing { start }
 import ./rules/proposal { Merit, Proposal }
 import ./rules/proposals
 import ./rules/samples { strolled_term }
-import ./serving { continue_term }
+import ./serving { continue_term, open_with, saved_form }
 
 with test_tabs
 
@@ -91,6 +91,17 @@ fn misfits(tab: BrowserTab, width: Int, height: Int) -> List<Text> {
   if tab.bounding_box(css(".approved .track")).width < 40.0 { found.push("the gauges") }
   if tab.bounding_box(css(".band-gauge .track")).width < 30.0 { found.push("the band's gauge") }
   found.map(part => "{part} at {width} by {height}")
+}
+
+test "the poster's offers fit each window, with a term under way or without" {
+  set_time_limit(120s)
+  tab = open_with(each(none, some(saved_form(strolled_term(2)))))
+  for (width, height) in windows {
+    tab.resize(width, height)
+    poster = tab.bounding_box(css(".poster"))
+    expect tab.bounding_boxes(css(".office button")).all(it => is_inside(it, poster))
+    expect not tab.overflows_horizontally(css(".poster"))
+  }
 }
 
 test "Lantern Night with three appeals fits each window, and so does Polling Day" {

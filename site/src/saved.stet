@@ -66,6 +66,11 @@ pub fn enter_parade(minutes: Minutes) {
   })
 }
 
+// A term that another tab has begun in this one's place is left alone.
+pub fn forget_term(term: Term) {
+  @term_slot.change(it => if it?.term()?.agenda == term.agenda { it = none })
+}
+
 live mute_setting = storage.slot("muted", false)
 pub live is_muted = @mute_setting.value
 

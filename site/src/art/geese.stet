@@ -32,7 +32,7 @@ pub view Geese(parade: Parade, is_near_side: Bool) {
 // Depth is hard to judge from the side, so a goose says when it's about to be hit.
 view StandingGoose(is_in_the_way: Bool) {
   <ellipse rx="40" ry="11" class="shadow"/>
-  <Body wing_angle={0.0}/>
+  <GooseBody wing_angle={0.0}/>
   if is_in_the_way {
     <g class="goose-alarm inked" transform="translate(16 -100)">
       <circle r="18" fill="#f6b93b"/>
@@ -47,13 +47,13 @@ view FlyingGoose(seconds: F64) {
     transform="translate({seconds * 330.0} {seconds * (seconds + 1.5) * -150.0})"
   >
     <g transform="scale(-1 1) rotate(-20)">
-      <Body wing_angle={(seconds * 28.0).sin() * 50.0 - 40.0}/>
+      <GooseBody wing_angle={(seconds * 28.0).sin() * 50.0 - 40.0}/>
     </g>
     <text x="56" y="-76" class="honk">"HONK!"</text>
   </g>
 }
 
-view Body(wing_angle: F64) {
+pub view GooseBody(wing_angle: F64) {
   <g class="inked" fill="white">
     <path d="M -4 -20 V 0 h -10 M 10 -20 V 0 h -8" fill="none" stroke="#e8791e" stroke-width="5"/>
     <path d="M -34 -86 l -19 7 l 19 5 Z" fill="#f6932b"/>

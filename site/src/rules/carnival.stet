@@ -1,5 +1,6 @@
 // A whole visit to the game, from the poster through a parade to its newspaper.
 import ./day { Day }
+import ./election { Election }
 import ./head { Head }
 import ./newspaper { Newspaper, is_report_of }
 import ./parade { Parade, hears_only_in_passing }
@@ -9,7 +10,7 @@ import ./units { ticks_per_second }
 import ./walker { Controls, Walker }
 
 // After a pause the parade is `waiting`, in plain view, until the player makes a move.
-pub type Phase = choosing | marching | paused | waiting | reading(Newspaper)
+pub type Phase = choosing | marching | paused | waiting | reading(Newspaper) | facing_voters(Election)
 
 // The page keeps one of these, and can only change it by the methods here.
 pub type Carnival {
@@ -62,16 +63,26 @@ pub fn Carnival.start(edit self, day: Day) {
   @term = none
 }
 
-// Starts the term's next unfinished parade.
+// Goes to the term's next unfinished parade, or to its result.
 pub fn Carnival.serve(edit self, term: Term) {
   claim if term.next_day() is some(day) {
-    @phase is :marching and @day == day and is_fresh(@parade) and @term == term
+    @phase is :marching and @day == day
+  } else {
+    @phase is :facing_voters(count) and election.hold(term) == count
   }
 
-  (some(day), some(parade)) = (term.next_day(), term.next_parade()) else return
-  @phase = :marching
-  @day = day
-  @parade = parade
+  claim is_fresh(@parade) and @term == term
+
+  if (term.next_day(), term.next_parade()) is (some(day), some(parade)) {
+    @phase = :marching
+    @day = day
+    @parade = parade
+  } else {
+    @phase = :facing_voters(election.hold(term) else panic("there's a parade left"))
+    @day = :polling
+    @parade = rehearsal()
+  }
+
   @term = term
 }
 
@@ -130,7 +141,7 @@ table rehearsed_move(half_second: Int) -> Controls {
 
 pub fn Carnival.tick(edit self, held: Controls) {
   claim @phase == old @phase
-  claim if @phase is :paused | :waiting | :reading(_) {
+  claim if @phase is :paused | :waiting | :reading(_) | :facing_voters(_) {
     @parade == old @parade
   } else {
     @parade.head == (old @parade.head).after(@parade.walker.jolt_since(old @parade.walker))
@@ -149,7 +160,7 @@ pub fn Carnival.tick(edit self, held: Controls) {
   match @phase {
     :choosing => @parade.tick(rehearsed_move(@parade.ticks * 2 / ticks_per_second % 28))
     :marching => @parade.tick(if @parade.is_over() { Controls {} } else { held })
-    :paused | :waiting | :reading(_) => {}
+    :paused | :waiting | :reading(_) | :facing_voters(_) => {}
   }
 }
 

@@ -144,9 +144,9 @@ view NextSteps(paper: Newspaper) {
       }
       <button on.click={game.restart()}>"Walk it again"</button>
     } else if saved.current_term is some(term) {
-      if term.next_day() is some(next) {
-        <button class="primary" on.click={game.continue_term()}>"Next: {next.title}"</button>
-      }
+      <button class="primary" on.click={game.continue_term()}>
+        if term.next_day() is some(next) { "Next: {next.title}" } else { "Next: The election" }
+      </button>
       <BookButton term={term}/>
     }
     <button on.click={game.go_to_poster()}>"All parades"</button>

@@ -71,3 +71,14 @@ h1 span { display: block; rotate: -2deg; color: #c92f43; font-size: 1.55em; font
   .poster { position: static; translate: none; gap: 0.8em; width: auto; padding: 1.4em; font-size: clamp(0.8rem, 2.2vw, 1.1rem) }
   h1 { font-size: 2.1em }
 }
+
+@media (max-height: 480px), (orientation: portrait) and (max-height: 700px) {
+  .office { flex-wrap: nowrap; column-gap: 0.3em }
+  .office > :global(button) { padding-inline: 0.4em; font-size: 0.9em }
+  .office .primary { min-width: 0; font-size: 1em; line-height: 1; white-space: normal }
+  .office p { display: none }
+}
+
+@media (orientation: portrait) and (max-height: 600px) {
+  .poster { font-size: 0.72rem }
+}

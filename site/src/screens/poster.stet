@@ -47,7 +47,14 @@ view Office() {
     if saved.current_term is some(term) {
       <button class="primary" autofocus on.click={game.continue_term()}>"Continue the term"</button>
       <BookButton term={term}/>
-      if term.next_day() is some(day) { <p>"Next is {day.title}. {teaser(day)}"</p> }
+      <button on.click={game.resign()}>"Resign"</button>
+      <p>
+        if term.next_day() is some(day) {
+          "Next is {day.title}. {teaser(day)}"
+        } else {
+          "The votes are in."
+        }
+      </p>
     } else {
       <button class="primary" autofocus={game.day == :polling} on.click={game.begin_term()}>
         "Serve a term"
