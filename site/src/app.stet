@@ -106,7 +106,7 @@ view Stage() {
   claim never uses input.is_held
 
   <div class="stage" class.waiting={game.phase is :waiting}>
-    <Scene parade={game.parade} day={game.day}/>
+    <Scene parade={game.parade} day={game.day} laws={game.laws}/>
     if game.is_at_town_hall { <Confetti/> }
     if game.phase is :marching | :waiting and game.parade.walker.distance == 0 {
       <p class="prompt">"Hold " <kbd>"→"</kbd> " to set off" <small>"Let go to stop"</small></p>

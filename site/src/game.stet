@@ -21,6 +21,7 @@ pub live phase = @carnival.phase
 pub live day = @carnival.day
 pub live parade = @carnival.parade
 pub live term = @carnival.term
+pub live laws = @term?.laws() else []
 pub live can_restart = @carnival.can_restart()
 
 pub fn start(chosen: Day) { @carnival.start(chosen) }

@@ -42,6 +42,15 @@ pub fn pleas(tab: BrowserTab) -> List<Text> {
   })
 }
 
+// The pleas whose laws are drawn along the street, in order.
+pub fn laws(tab: BrowserTab) -> List<Text> {
+  tab.texts(css(".law .caption")).map(text => {
+    written = text.replace(" ", "")
+    proposals.all.first_where(it => it.law?.caption.replace(" ", "") == written)?.plea
+      else panic("no law has that caption")
+  })
+}
+
 pub data Statute { plea: Text, day: Text, answer: Text }
 
 // Opens the statute book, reads it and closes it again.

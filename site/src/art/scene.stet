@@ -1,8 +1,10 @@
 // The parade, as it's seen from across the street.
 import ../rules/day { Day }
+import ../rules/law { Law }
 import ../rules/parade { Parade }
 import ../rules/units { in_centimeters }
 import ./buildings { Buildings }
+import ./billboards { Billboards }
 import ./geese { Geese }
 import ./layout { Layer, mayor_x, road_y }
 import ./mayor { Mayor }
@@ -17,10 +19,11 @@ const hills_rate = 0.15
 const buildings_rate = 0.8
 const near_bunting_rate = 1.25
 
-pub view Scene(parade: Parade, day: Day) {
+pub view Scene(parade: Parade, day: Day, laws: List<Law>) {
   live walked = in_centimeters(parade.walker.distance)
   live road = Layer { scroll: @walked }
   live backdrop = Layer { scroll: @walked * buildings_rate }
+  live lines = parade.petitions.map(petition => Int(petition.at))
   live is_band_marching = parade.is_under_way() or parade.walker.speed > 0
 
   <svg
@@ -46,6 +49,7 @@ pub view Scene(parade: Parade, day: Day) {
     <g class="road" transform={@road.transform()}>
       <Road layer={@road}/>
       <Crowd layer={@road}/>
+      <Billboards laws={laws} lines={@lines}/>
       for position, petition in parade.petitions key position { <Petitioner petition={petition} hint={day.hint(petition)}/> }
     </g>
     <Musicians band={parade.band} is_marching={@is_band_marching}/>

@@ -1,4 +1,5 @@
 import ./head { Answer }
+import ./law { Law }
 
 test "no proposal comes up again until all the others of its merit have" (seed: Int, merit: Merit) {
   var bag = Postbag(seed)
@@ -22,4 +23,10 @@ test "no two proposals share a plea or a headline" {
   }
 
   expect lines.size == 4 * proposals.all.size
+}
+
+test "each good or bad proposal has a law of its own, and no trap has one" {
+  expect proposals.all.all(it => (it.law is none) == (it.merit == :thorny))
+  expect proposals.all.filter_map(it => it.law) == Law.all
+  expect Set.of(Law.all.map(law => copy law.caption)).size == Law.all.size
 }

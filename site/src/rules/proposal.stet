@@ -1,5 +1,6 @@
 // What a petition asks for, and what the town thinks of each answer to it.
 import ./head { Answer }
+import ./law { Law }
 
 // On a thorny question, either side would make enemies.
 pub table Merit | wise_answer: Answer {
@@ -13,6 +14,7 @@ pub data Proposal {
   merit: Merit,
   petitioner: Text,
   plea: Text,
+  law: Law? = none,  // A trap makes no law.
   if_approved: Text,
   if_rejected: Text,
   if_undecided: Text,

@@ -6,6 +6,7 @@ pub const all: List<Proposal> = [
     merit: :good,
     petitioner: "Mrs. Plank, the carter",
     plea: "Mend the old bridge",
+    law: :mended_bridge,
     if_approved: "Bridge mended; both banks to meet at last",
     if_rejected: "Bridge to stay broken; carters told to take a run-up",
     if_undecided: "Bridge left hanging",
@@ -14,6 +15,7 @@ pub const all: List<Proposal> = [
     merit: :good,
     petitioner: "Miss Folio, the librarian",
     plea: "Buy the library a second book",
+    law: :second_book,
     if_approved: "Library doubles in size overnight",
     if_rejected: "One book is plenty, says mayor; everyone knows the ending",
     if_undecided: "Second book shelved",
@@ -22,6 +24,7 @@ pub const all: List<Proposal> = [
     merit: :good,
     petitioner: "Doctor Tonic",
     plea: "Put a roof on the hospital",
+    law: :hospital_roof,
     if_approved: "Patients dry for first time in living memory",
     if_rejected: "Rain is good for you, mayor tells the sick",
     if_undecided: "Hospital roof still up in the air",
@@ -30,6 +33,7 @@ pub const all: List<Proposal> = [
     merit: :good,
     petitioner: "Mr. Ladle, the cook",
     plea: "Free soup in winter",
+    law: :free_soup,
     if_approved: "Soup for all! Town warms to mayor",
     if_rejected: "Mayor takes firm stand against soup",
     if_undecided: "Soup put on back burner",
@@ -38,6 +42,7 @@ pub const all: List<Proposal> = [
     merit: :good,
     petitioner: "Old Wick, the lamplighter",
     plea: "Light the lamps at night",
+    law: :lit_lamps,
     if_approved: "Lamps lit; several missing persons found",
     if_rejected: "Lamps to be lit at noon only, when they are easier to find",
     if_undecided: "Lamplighter kept in the dark",
@@ -46,6 +51,7 @@ pub const all: List<Proposal> = [
     merit: :good,
     petitioner: "Captain Ember",
     plea: "Buckets for the fire brigade",
+    law: :fire_buckets,
     if_approved: "Firefighters get buckets, hand back teacups",
     if_rejected: "Fire brigade told to keep blowing",
     if_undecided: "Bucket plan neither carried nor dropped",
@@ -54,6 +60,7 @@ pub const all: List<Proposal> = [
     merit: :good,
     petitioner: "Tilly, aged seven",
     plea: "A swing for the park",
+    law: :park_swing,
     if_approved: "Park gets swing; mayor gets swing vote",
     if_rejected: "Mayor says no to small girl, at length",
     if_undecided: "Swing could go either way",
@@ -62,6 +69,7 @@ pub const all: List<Proposal> = [
     merit: :good,
     petitioner: "Mr. Pippin, the gardener",
     plea: "Plant trees on Elm Street",
+    law: :elm_trees,
     if_approved: "Elm Street to get an elm",
     if_rejected: "Mayor rules trees too shady",
     if_undecided: "Gardener stumped",
@@ -70,6 +78,7 @@ pub const all: List<Proposal> = [
     merit: :good,
     petitioner: "Mrs. Tock, the clockmaker",
     plea: "Fix the town clock",
+    law: :fixed_clock,
     if_approved: "Clock fixed; it is later than anyone thought",
     if_rejected: "It will remain ten past four, mayor confirms",
     if_undecided: "No time found for clock",
@@ -78,6 +87,7 @@ pub const all: List<Proposal> = [
     merit: :good,
     petitioner: "Nurse Bunting",
     plea: "Put a lid on the well",
+    law: :well_lid,
     if_approved: "Well covered; vicar lifted out first",
     if_rejected: "Well stays open; vicar in it again",
     if_undecided: "Well question to be looked into",
@@ -86,6 +96,7 @@ pub const all: List<Proposal> = [
     merit: :good,
     petitioner: "Mr. Chalk, the teacher",
     plea: "Pay the teachers",
+    law: :paid_teachers,
     if_approved: "Teacher paid, has to sit down",
     if_rejected: "Teachers to be paid in apples for tenth year",
     if_undecided: "Mayor fails to answer; teacher writes “See me”",
@@ -94,6 +105,7 @@ pub const all: List<Proposal> = [
     merit: :good,
     petitioner: "Postmistress Frank",
     plea: "Give the houses numbers",
+    law: :house_numbers,
     if_approved: "Houses numbered; eleven years of mail delivered",
     if_rejected: "Mail will still be handed out by guesswork",
     if_undecided: "House numbers not addressed",
@@ -102,6 +114,7 @@ pub const all: List<Proposal> = [
     merit: :good,
     petitioner: "Mr. Scull, the ferryman",
     plea: "Plug the hole in the ferry",
+    law: :plugged_ferry,
     if_approved: "Ferry reaches far bank, to its surprise",
     if_rejected: "Ferry passengers told to bring a towel",
     if_undecided: "Ferry plan neither sinks nor swims",
@@ -110,6 +123,7 @@ pub const all: List<Proposal> = [
     merit: :good,
     petitioner: "Granny Bobbin",
     plea: "A bench at the top of the hill",
+    law: :hilltop_bench,
     if_approved: "Bench installed; town takes it sitting down",
     if_rejected: "Mayor will not stand for sitting",
     if_undecided: "Hilltop bench sidelined",
@@ -118,6 +132,7 @@ pub const all: List<Proposal> = [
     merit: :bad,
     petitioner: "Mr. Grumble",
     plea: "Abolish Saturdays",
+    law: :no_saturdays,
     if_approved: "Saturday abolished; town faces second Friday",
     if_rejected: "Saturday saved!",
     if_undecided: "Weekend in doubt; make no plans",
@@ -126,6 +141,7 @@ pub const all: List<Proposal> = [
     merit: :bad,
     petitioner: "Lord Pinchpenny",
     plea: "Put a tax on sneezing",
+    law: :sneeze_tax,
     if_approved: "Sneeze tax passes; pepper merchant ruined",
     if_rejected: "Sneezing stays free. Bless you, Mr. Mayor",
     if_undecided: "Town holds breath over sneeze tax",
@@ -134,6 +150,7 @@ pub const all: List<Proposal> = [
     merit: :bad,
     petitioner: "a tall stranger with feathers",
     plea: "Make a goose the treasurer",
+    law: :goose_treasurer,
     if_approved: "New treasurer eats budget",
     if_rejected: "Goose denied treasury, bites clerk",
     if_undecided: "Goose waits outside treasury, staring",
@@ -142,6 +159,7 @@ pub const all: List<Proposal> = [
     merit: :bad,
     petitioner: "Mr. Trifle, the baker",
     plea: "Fill the canal with custard",
+    law: :custard_canal,
     if_approved: "Canal filled with custard; barges set",
     if_rejected: "Custard canal is no trifling matter, says mayor",
     if_undecided: "Custard plot thickens",
@@ -150,6 +168,7 @@ pub const all: List<Proposal> = [
     merit: :bad,
     petitioner: "Baron Cobble",
     plea: "Pave the duck pond",
+    law: :paved_pond,
     if_approved: "Pond paved; ducks land badly",
     if_rejected: "Pond spared; ducks back mayor for second term",
     if_undecided: "Mayor ducks pond question",
@@ -158,6 +177,7 @@ pub const all: List<Proposal> = [
     merit: :bad,
     petitioner: "Colonel Blunder",
     plea: "Declare war on the moon",
+    law: :moon_war,
     if_approved: "Town at war with moon; ladders called up",
     if_rejected: "Peace with moon holds",
     if_undecided: "Moon still circling as mayor dithers",
@@ -166,6 +186,7 @@ pub const all: List<Proposal> = [
     merit: :bad,
     petitioner: "Aunt Vinegar",
     plea: "Ban all birthdays",
+    law: :no_birthdays,
     if_approved: "Birthdays banned; Tilly to stay seven",
     if_rejected: "Birthdays upheld; many happy returns expected",
     if_undecided: "Cakes on hold as town awaits ruling",
@@ -174,6 +195,7 @@ pub const all: List<Proposal> = [
     merit: :bad,
     petitioner: "Professor Fizz",
     plea: "Store fireworks in the bakery",
+    law: :bakery_fireworks,
     if_approved: "Bakery rises",
     if_rejected: "Bakery to remain on ground",
     if_undecided: "Fireworks left by oven pending review",
@@ -182,6 +204,7 @@ pub const all: List<Proposal> = [
     merit: :bad,
     petitioner: "Mr. Slick, the bonesetter",
     plea: "Butter the town hall steps",
+    law: :buttered_steps,
     if_approved: "Steps buttered; council falls",
     if_rejected: "Mayor refuses to be buttered up",
     if_undecided: "Butter bill slips mayor’s mind",
@@ -190,6 +213,7 @@ pub const all: List<Proposal> = [
     merit: :bad,
     petitioner: "Mrs. Hum, the beekeeper",
     plea: "Replace the police with bees",
+    law: :police_bees,
     if_approved: "Bees sworn in; sting operation never ends",
     if_rejected: "Beekeeper told to buzz off",
     if_undecided: "Police and bees in uneasy job share",
@@ -198,6 +222,7 @@ pub const all: List<Proposal> = [
     merit: :bad,
     petitioner: "Honest Alf",
     plea: "Sell the river to me",
+    law: :sold_river,
     if_approved: "River sold; fish given a week to leave",
     if_rejected: "Mayor will not sell town down river",
     if_undecided: "River deal left to drift",
@@ -206,6 +231,7 @@ pub const all: List<Proposal> = [
     merit: :bad,
     petitioner: "Mr. Reveille",
     plea: "Bagpipes at dawn, by law",
+    law: :dawn_bagpipes,
     if_approved: "Nobody has slept",
     if_rejected: "Dawn to arrive quietly as usual",
     if_undecided: "Pipers inflate and await orders",
@@ -214,6 +240,7 @@ pub const all: List<Proposal> = [
     merit: :bad,
     petitioner: "Mr. Corner, the wheelwright",
     plea: "Make all wheels square",
+    law: :square_wheels,
     if_approved: "Wheels squared; nothing has rolled downhill since",
     if_rejected: "Mayor declines to reinvent wheel",
     if_undecided: "Wheel debate goes round in circles",
@@ -222,6 +249,7 @@ pub const all: List<Proposal> = [
     merit: :bad,
     petitioner: "Madame Brine",
     plea: "Keep a shark in the town baths",
+    law: :baths_shark,
     if_approved: "Swimming records tumble at town baths",
     if_rejected: "Shark asked to hand back its towel",
     if_undecided: "Bathers tread water as mayor thinks it over",

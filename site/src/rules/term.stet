@@ -1,6 +1,7 @@
 // A term in office: four parades in order, and all that's been decided in them.
 import random
 import ./day { Day }
+import ./law { Law }
 import ./parade { Parade }
 import ./petition { Petition }
 import ./postbag { Postbag }
@@ -77,6 +78,10 @@ pub fn Term.next_day(self) -> Day? { Day.all.get(@finished.size) }
 pub fn Term.decisions(self) -> List<Decision> { @finished.flat_map(minutes => minutes.decisions) }
 
 pub fn Term.book(self) -> List<Entry> { statute_book.compile(@decisions()) }
+
+pub fn Term.laws(self) -> List<Law> {
+  @book().filter(entry => entry.answer == :approved).filter_map(entry => entry.proposal.law)
+}
 
 fn Term.petitions_for(self, day: Day) -> List<Petition> {
   appeals = statute_book.appeals(@book()).map(entry => entry.proposal)
