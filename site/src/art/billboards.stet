@@ -2,6 +2,7 @@
 import ../rules/law { Law }
 import ../rules/units { in_centimeters, meter }
 import ../wording
+import ./laws { LawDrawing }
 
 const caption_columns = 18
 
@@ -31,9 +32,9 @@ fn places(count: Int, lines: [Int]) -> List<Int> {
   List.filled_by(count, i => spots[(2 * i + 1) * spots.size / (2 * count)])
 }
 
-pub view Billboards(laws: List<Law>, lines: List<Int>) {
-  for i, at in places(laws.size, lines) key i {
-    <g transform="translate({in_centimeters(at)} 338)"><Billboard law={laws[i]}/></g>
+pub view Billboards(in_force: List<Law>, lines: List<Int>) {
+  for i, at in places(in_force.size, lines) key i {
+    <g transform="translate({in_centimeters(at)} 338)"><Billboard law={in_force[i]}/></g>
   }
 }
 
@@ -46,6 +47,7 @@ view Billboard(law: Law) {
     <rect x="-115" y="-116" width="230" height="174" rx="6" class="timber"/>
     <rect x="-107" y="-108" width="214" height="158" fill="#fffaf0"/>
     <rect x="-107" y="-108" width="214" height="108" fill="#d5ecf5"/>
+    <LawDrawing law={law}/>
     <g class="caption">
       for row, line in @lines key row { <text y={row * 22 - @lines.size * 11 + 43}>{line}</text> }
     </g>

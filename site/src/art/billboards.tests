@@ -51,7 +51,7 @@ test "with every proposal approved, no board touches a placard, a line, a goose 
   tab = continue_term(term)
   boards = tab.bounding_boxes(css(".law"))
   others = tab.bounding_boxes(css(".placard, .chalk, .goose"))
-  expect boards.size == count
+  expect boards.size == count and tab.count(css(".law .drawing")) == count
   for board in boards {
     expect boards.count(it => it.overlaps(board)) == 1 and not others.any(it => it.overlaps(board))
   }

@@ -49,8 +49,10 @@ pub view Scene(parade: Parade, day: Day, laws: List<Law>) {
     <g class="road" transform={@road.transform()}>
       <Road layer={@road}/>
       <Crowd layer={@road}/>
-      <Billboards laws={laws} lines={@lines}/>
-      for position, petition in parade.petitions key position { <Petitioner petition={petition} hint={day.hint(petition)}/> }
+      <Billboards in_force={laws} lines={@lines}/>
+      for position, petition in parade.petitions key position {
+        <Petitioner petition={petition} hint={day.hint(petition)}/>
+      }
     </g>
     <Musicians band={parade.band} is_marching={@is_band_marching}/>
     <g transform={@road.transform()}><Geese parade={parade} is_near_side={false}/></g>
