@@ -27,8 +27,13 @@ claim never uses Spring.after except [Parade.tick]
 claim never uses Carnival.go_on except [game.go_on]
 
 // No screen can make up a parade or a paper of its own.
-claim never uses Parade.new
-  except [Carnival.new, Carnival.start, Carnival.serve, Carnival.go_to_poster]
+claim never uses Parade.new except [
+  Carnival.new,
+  Carnival.start,
+  Carnival.serve,
+  Carnival.go_to_poster,
+]
+
 claim never uses newspaper.print except [Carnival.go_to_press, Carnival.approval]
 
 // Only reaching the town hall earns a rating, or enters a parade in the term.

@@ -46,6 +46,7 @@ pub fn end_term() {
 
 pub action resign() {
   skip if running
+
   claim before saved.forget_term(_) { dialog.confirm returned true }
 
   current = saved.current_term else return

@@ -65,8 +65,9 @@ view Statue() {
 }
 
 // Each has a place and an angle.
-const ballots: [(Int, Int, Int)] =
-  [(-50, -176, -24), (46, -180, 20), (0, -196, -4), (-20, -290, 28), (60, -330, -16)]
+const ballots: [(Int, Int, Int)] = [
+  (-50, -176, -24), (46, -180, 20), (0, -196, -4), (-20, -290, 28), (60, -330, -16),
+]
 
 view Victor() {
   <g transform="translate(-110 -10) scale(1.25)">

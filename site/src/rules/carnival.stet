@@ -10,7 +10,13 @@ import ./units { ticks_per_second }
 import ./walker { Controls, Walker }
 
 // After a pause the parade is `waiting`, in plain view, until the player makes a move.
-pub type Phase = choosing | marching | paused | waiting | reading(Newspaper) | facing_voters(Election)
+pub type Phase =
+  | choosing
+  | marching
+  | paused
+  | waiting
+  | reading(Newspaper)
+  | facing_voters(Election)
 
 // The page keeps one of these, and can only change it by the methods here.
 pub type Carnival {

@@ -5,7 +5,13 @@ import ./petition { Petition }
 import ./proposal { Outcome, Proposal, approval_for, outcome_of }
 
 // `position` is the petition's place in the parade's list, and `head` is what it saw.
-pub data Story { key position: Int, proposal: Proposal, is_appeal: Bool, head: Head, answer: Answer }
+pub data Story {
+  key position: Int,
+  proposal: Proposal,
+  is_appeal: Bool,
+  head: Head,
+  answer: Answer,
+}
 
 pub fn Story.headline(self) -> Str {
   claim if @answer == :approved { result == @proposal.if_approved }

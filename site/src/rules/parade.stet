@@ -40,7 +40,8 @@ pub fn Parade.new(petitions: [Petition], geese: [Goose], band_pace: Pace) -> Par
   // Each petition keeps its proposal, its place and any mark of an appeal, and starts out unheard.
   claim result.petitions.size == petitions.size
   claim every i, given in petitions {
-    result.petitions[i] == Petition { proposal: given.proposal, at: given.at, is_appeal: given.is_appeal }
+    result.petitions[i]
+      == Petition { proposal: given.proposal, at: given.at, is_appeal: given.is_appeal }
   }
 
   claim result.geese == geese and result.band == Band { pace: band_pace }

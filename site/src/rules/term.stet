@@ -60,7 +60,10 @@ pub fn Term.new(seed: Int) -> Term {
 
 // Returns none unless a new term could have drawn this agenda.
 pub fn Term.with_agenda(take agenda: List<List<Proposal>>) -> Term? {
-  if agenda.size != Day.all.size or not Day.all.all(day => fits(agenda[Int(day)], day)) { return none }
+  if agenda.size != Day.all.size or not Day.all.all(day => fits(agenda[Int(day)], day)) {
+    return none
+  }
+
   pleas = agenda.flat_map(proposals => proposals.map(it => it.plea))
   if Set.of(pleas).size < pleas.size { return none }
   Term { agenda, finished: [] }
