@@ -36,12 +36,13 @@ claim never uses Parade.new except [
 
 claim never uses newspaper.print except [Carnival.go_to_press, Carnival.approval]
 
-// Only reaching the town hall earns a rating, or enters a parade in the term.
-claim never uses saved.record_approval except [game.record_parade]
-claim never uses saved.enter_parade except [game.record_parade]
+// Only a single parade earns a best rating, and only a term's parade is entered in the term.
+claim before saved.record_approval(_, approval) { Carnival.approval returned some(approval) }
 
-// A term is only forgotten on resigning, or on going on from its result.
-claim never uses saved.forget_term except [game.resign, game.end_term]
+claim before saved.enter_parade(minutes) { Carnival.minutes returned some(minutes) }
+
+// A term is only forgotten once it's over, or the player has agreed to resign.
+claim before saved.forget_term(term) { term.next_day() is none or dialog.confirm returned true }
 
 type Shortcut = pause | restart | mute
 

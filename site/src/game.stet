@@ -3,7 +3,6 @@ import widgets/dialog
 import ./input
 import ./rules/carnival { Carnival }
 import ./rules/day { Day }
-import ./rules/term { minutes_of }
 import ./rules/units { ticks_per_second }
 import ./saved
 
@@ -38,16 +37,12 @@ pub fn continue_term() {
 }
 
 pub fn end_term() {
-  claim before saved.forget_term(ended) { ended.next_day() is none }
-
   if @carnival.term is some(served) and served.next_day() is none { saved.forget_term(served) }
   go_to_poster()
 }
 
 pub action resign() {
   skip if running
-
-  claim before saved.forget_term(_) { dialog.confirm returned true }
 
   current = saved.current_term else return
   is_sure = await dialog.confirm(
@@ -117,24 +112,12 @@ task march {
 
 pub live is_at_town_hall = @carnival.is_at_town_hall()
 
-// A pause during the bow brings this round again, and neither kind of record counts it twice.
-fn record_parade() {
-  // A single parade never touches a term, nor a term a best rating.
-  claim if @carnival.term is none { saved.enter_parade never called }
-  claim if @carnival.term is not none { saved.record_approval never called }
-
-  if @carnival.term is none {
-    if @carnival.approval() is some(approval) { saved.record_approval(@day, approval) }
-  } else if minutes_of(@day, @parade) is some(minutes) {
-    saved.enter_parade(minutes)
-  }
-}
-
 task go_to_press {
   run while @is_at_town_hall
 
-  // The player needn't stay for the paper.
-  record_parade()
+  // The player needn't stay for the paper. A pause brings this round again, to no further effect.
+  if @carnival.approval() is some(approval) { saved.record_approval(@day, approval) }
+  if @carnival.minutes() is some(minutes) { saved.enter_parade(minutes) }
   await sleep(curtain_call)
 
   // The buttons are about to go, and can't then report a finger that's lifted.

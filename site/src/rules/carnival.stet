@@ -5,7 +5,7 @@ import ./head { Head }
 import ./newspaper { Newspaper, is_report_of }
 import ./parade { Parade, hears_only_in_passing }
 import ./postbag { Postbag }
-import ./term { Term }
+import ./term { Minutes, Term, minutes_of }
 import ./units { ticks_per_second }
 import ./walker { Controls, Walker }
 
@@ -172,13 +172,22 @@ pub fn Carnival.tick(edit self, held: Controls) {
 
 pub fn Carnival.is_at_town_hall(self) -> Bool { @phase is :marching and @parade.is_over() }
 
-// The rating that the paper will print.
+// The rating that a single parade's paper will print.
 pub fn Carnival.approval(self) -> Int? {
-  // Every parade that's walked to its end is rated, and a rehearsal never is.
-  claim (result is not none) == (@phase is not :choosing and @parade.is_over())
+  // Every single parade that's walked to its end is rated. A rehearsal never is, nor a term's.
+  claim (result is not none) == (@phase is not :choosing and @term is none and @parade.is_over())
 
-  if @phase is :choosing { return none }
+  if @phase is :choosing or @term is not none { return none }
   (try newspaper.print(@parade)).approval()
+}
+
+// What a term's parade has to enter in the book.
+pub fn Carnival.minutes(self) -> Minutes? {
+  claim (result is not none) == (@term is not none and @parade.is_over())
+  claim result is none or result == minutes_of(@day, @parade)
+
+  if @term is none { return none }
+  minutes_of(@day, @parade)
 }
 
 pub fn Carnival.go_to_press(edit self) {

@@ -27,8 +27,38 @@ pub fn compile(decisions: [Decision]) -> List<Entry> {
     entry.was_appealed == (decisions.count(it => it.proposal == entry.proposal) > 1)
   }
 
+  // They're in the order first heard.
+  claim every i in 1..result.size {
+    first_heard(decisions, result[i - 1]) < first_heard(decisions, result[i])
+  }
+
   var book = List<Entry>()
-  for decision in decisions {
+  for done, decision in decisions {
+    invariant every earlier in decisions[..done] {
+      book.count(it => it.proposal == earlier.proposal) == 1
+    }
+
+    invariant every entry in book {
+      decisions[..done].first_where(it => it.proposal == entry.proposal)?.day == entry.day
+    }
+
+    invariant every entry in book {
+      decisions[..done].last_where(it => it.proposal == entry.proposal)?.answer == entry.answer
+    }
+
+    invariant every entry in book {
+      entry.was_appealed == (decisions[..done].count(it => it.proposal == entry.proposal) > 1)
+    }
+
+    invariant every i in 0..book.size {
+      every j in 0..i { book[i].proposal != book[j].proposal }
+    }
+
+    invariant every entry in book { first_heard(decisions, entry) < done }
+    invariant every i in 1..book.size {
+      first_heard(decisions, book[i - 1]) < first_heard(decisions, book[i])
+    }
+
     Decision { proposal, day, answer } = decision
     if book.find_where(it => it.proposal == proposal) is some(place) {
       book[place].answer = answer
@@ -39,6 +69,10 @@ pub fn compile(decisions: [Decision]) -> List<Entry> {
   }
 
   book
+}
+
+spec fn first_heard(decisions: [Decision], entry: Entry) -> Int {
+  decisions.find_where(it => it.proposal == entry.proposal) else decisions.size
 }
 
 // The entries that the next parade hears again.

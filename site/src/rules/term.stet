@@ -80,9 +80,28 @@ pub fn Term.next_day(self) -> Day? { Day.all.get(@finished.size) }
 
 pub fn Term.decisions(self) -> List<Decision> { @finished.flat_map(minutes => minutes.decisions) }
 
-pub fn Term.book(self) -> List<Entry> { statute_book.compile(@decisions()) }
+pub fn Term.book(self) -> List<Entry> {
+  // It lists every proposal of the finished parades exactly once, with its last answer.
+  claim every minutes in @finished {
+    every decision in minutes.decisions {
+      result.count(it => it.proposal == decision.proposal) == 1
+    }
+  }
+
+  spec in_order = @finished.flat_map(minutes => minutes.decisions)
+  claim every entry in result {
+    in_order.last_where(it => it.proposal == entry.proposal)?.answer == entry.answer
+  }
+
+  statute_book.compile(@decisions())
+}
 
 pub fn Term.laws(self) -> List<Law> {
+  claim every law: Law {
+    result.has(law)
+      == any entry in @book() { entry.proposal.law == law and entry.answer == :approved }
+  }
+
   @book().filter(entry => entry.answer == :approved).filter_map(entry => entry.proposal.law)
 }
 
