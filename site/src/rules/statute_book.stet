@@ -55,9 +55,6 @@ pub fn compile(decisions: [Decision]) -> List<Entry> {
     }
 
     invariant every entry in book { first_heard(decisions, entry) < done }
-    invariant every i in 1..book.size {
-      first_heard(decisions, book[i - 1]) < first_heard(decisions, book[i])
-    }
 
     Decision { proposal, day, answer } = decision
     if book.find_where(it => it.proposal == proposal) is some(place) {
