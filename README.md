@@ -10,7 +10,7 @@ A game in a web page. You are the legs inside a giant papier-mache mayor, whose 
 | Say nothing to a trap | Walk evenly, or cancel the wobble with a well-timed step |
 | Pause, restart or mute | Press P or Escape, R, or M |
 
-The buttons under the street do the same for a mouse or two thumbs. A key that's held through a pause stays held, unless you leave the window. The browser remembers your best ratings and your term, from the moment that he reaches the town hall.
+The buttons under the street do the same for a mouse or two thumbs, and a gauge beside them shows how close the band is. A key that's held through a pause stays held, unless you leave the window. The browser remembers your best ratings and your term, from the moment that he reaches the town hall.
 
 It's written in Stet, whose pages are experimental, and has only been tried in Chromium.
 
@@ -40,6 +40,9 @@ It's written in Stet, whose pages are experimental, and has only been tried in C
 - **His vote** is the book's approval, worked out like a paper's, less one for each goose startled in the finished parades, and never below 0. At 95 or more he gets a statue, at 80 to 94 he's re-elected, and below that a goose wins. Going on from the result to the poster ends the term.
 - **Short of the town hall, nothing counts.** After starting over, leaving or reloading, that parade comes again with the same petitions. From the town hall on, it can't be started over or walked again.
 - **Resigning** asks first, and then forgets the term. A damaged saved term counts as none. Neither costs a best rating.
+  - A saved term is damaged if no play could have made it. It names each proposal by its plea, so rewording a plea ends any term that has it.
+  - If the browser can't save, the term goes on until the page is closed or reloaded.
+- **Tabs share the term.** If another tab finishes the parade that this one is walking, or ends the term, this one goes back to the poster.
 
 ### What's proved and what's tested
 
@@ -51,7 +54,7 @@ These are **proved**, for every call that returns.
 - **Swerving makes a shake.** Any swerve sets a resting head moving sideways. A twelfth of a second into a sidestep, a nearly still head is shaking. That needs a clear road, 10 cm of room, a shake that was under 10%, and a mayor who was standing or going straight at full speed. What's left of either move by the time he reaches a line is only tested.
 - **A swing goes on long after its cause.** Left alone, one of 1% to 100% keeps at least 99.7% of its energy in each tick, of which there are 240 a second. A swerve can't disturb a nod, nor a change of pace a shake.
 - **A petition is answered as he passes it,** from the head as it is in that tick. It's never answered sooner, and no later tick changes it. A new parade has each petition that it was given, in its place and unheard, and a still head.
-- **The newspaper lists every petition exactly once,** with that answer and its headline, and has no other stories. It can be printed exactly when the parade is over. The paper that the game holds for reading is always of the parade that was just walked, and no screen can make up another. Approval is 100% exactly when every answer was wise.
+- **The newspaper lists every petition exactly once,** with that answer, its headline and whether it was an appeal, and has no other stories. It can be printed exactly when the parade is over. The paper that the game holds for reading is always of the parade that was just walked, and no screen can make up another. Approval is 100% exactly when every answer was wise.
 - **The keys never move the head directly.** Its next state depends only on its last, and on the change in the walker's speed, which is always what his feet really did. A nod can't grow without a change of pace, nor a shake without a swerve, and a swing that's left alone dies down. Only the frame loop can run a tick, so no handler can swing the head, and the drawing of the street never asks which keys are held. No claim stops game.stet from passing that on in a var.
 - **The keys don't steer him during the bow.**
 - **A pause leaves the parade as it was.** Pausing, resuming and ending the wait don't change it, and nor does a tick during the pause or the wait. Resuming leads to the wait exactly when he's short of the town hall. Pausing and resuming do nothing on the poster or the paper. That it takes a held move to end the wait is only tested.
@@ -59,15 +62,26 @@ These are **proved**, for every call that returns.
 - **A goose stops him dead** if it's standing up to 70 cm ahead and less than 34 to either side, unless the band is pushing him. Clear of both, he walks just as he would on an empty road. Neither hinders a sidestep. The band never slows him, and pushes only while it touches him, at no more than its own pace.
 - **A saved rating outside 0 to 100 counts as none.** A new rating replaces that or a worse one, and other days keep theirs. Getting them to and from the browser's storage is only tested.
 - **A parade can't get stuck.** From his first step to the town hall, the band gains at least its pace in every tick, and never passes him.
+- **The book lists every proposal of the finished parades exactly once,** in the order first heard, with that day and its last answer, and has no other entries. What a parade hands in is each of its petitions, with the answer that his head gave it, and it has nothing to hand in short of the town hall. The page enters nothing else.
+- **No parade counts twice,** or out of its turn, and entering one leaves the earlier ones as they were. That the parade which is due is accepted is only tested, and so is getting the term to and from the browser's storage.
+- **The appeals are the book's first three blunders and then dithers,** leaving out any that have been heard twice. No wise answer is appealed. Putting them on the route is only tested.
+- **The laws in force are those of the proposals that stand approved.** That each good or bad proposal has its own is only tested.
+- **The vote is the book's approval less the geese of the finished parades,** and never below 0. It's counted only after the fourth parade, and gives a statue exactly at 95 or more, and the goose exactly below 80. The approval comes from the same function as a paper's.
+- **A term's parade earns no best rating, and a single parade enters nothing in a term.**
+- **Starting over does nothing once a term's parade has reached the town hall.** That nothing else offers it again is only tested.
+- **A term is only forgotten once its four parades are over, or the player has said yes to a question.**
+- **The clerk has no hint for an unanswered petition on Polling Day,** and otherwise hints at the wise answer. That the page shows no other is only tested.
 
 These are **only tested**.
 
 - Which stops and sidesteps count, as listed below, how big a nod the band's shove makes, and that a swing halves in three seconds.
-- What's on each day's route. Each can be walked without a mistake, and no proposal comes up twice in the first run through all three.
+- What's on each day's route. No proposal comes up twice in a term except on appeal, nor in the first run through the three single parades.
+- That each parade can be walked without a mistake or a startled goose. That's tried with every run of appeals, and in all 560 of Polling Day's orders.
+- That a parade which is left comes again with the same petitions, that a damaged term counts as none, and that two tabs share a term.
 - The frame loop: he walks at the same pace at 10, 50 and 144 frames a second, and a stall moves him on by only a tenth of a second. The paper comes out after the bow.
 - Ratings under 100%, the stars, and the order of the stories.
-- What the page draws from the rules, since no claim can say what a view shows: the head, the gauges, the lines, the stamps and the printed front page.
-- That no key moves the drawn head by itself, and that the street's screen and the pause screen fit windows down to 320 by 568 and 480 by 320.
+- What the page draws from the rules, since no claim can say what a view shows: the head, the gauges, the lines, the stamps, the printed front page, the book and the result. So is that each street has room for all its laws, clear of the placards, the lines and the geese.
+- That no key moves the drawn head by itself, and that the street's screen, the pause screen, the book and the result fit windows down to 320 by 568 and 480 by 320.
 - Which key or button makes which move, what's held after a pause, and that a tooltip takes no press from a shortcut.
 - The wait and its prompts, against a model, and that a paused parade's paper matches an unpaused one's. The band's hopping is a CSS animation, so a test sees only the class that stops it.
 - Saving, and that a saved rating which isn't a whole number counts as none too.
@@ -106,9 +120,12 @@ Room is the distance to the curb that he's stepping toward, and the road is 132 
 - Besides good and bad proposals there are traps, which are best left undecided.
 - Approval is the average, rounded down, of 100 for a wise answer, 40 for dithering and 0 for a blunder. Stars come at 60, 80 and 100.
 - The paper leads with the blunders, and numbers each story by its place on the route.
+- A law's drawing is on a billboard over the sidewalk. They're spread along the street in the book's order, and don't change until the next parade.
+- Once a petition is answered on Polling Day, its placard and line take their usual color and chalk.
+- The poster has the statute book only while there's a term.
 
 ## The code
 
-It's all in site/src. rules/ has the rules and their claims, with no vars or views, and parade.stet there is the place to start. carnival.stet ties a parade to its paper, moves.stet has the proofs about stops and sidesteps, and the claims about the whole page are in app.stet. game.stet, input.stet and saved.stet have the state. art/ has the drawings, screens/ has the HTML around them, and sound/ has the band.
+It's all in site/src. rules/ has the rules and their claims, with no vars or views, and parade.stet there is the place to start. carnival.stet ties a parade to its paper, term.stet ties four of them to statute_book.stet and election.stet, term_record.stet is how a term is saved, moves.stet has the proofs about stops and sidesteps, and the claims about the whole page are in app.stet. game.stet, input.stet and saved.stet have the state. art/ has the drawings, screens/ has the HTML around them, and sound/ has the band.
 
-The page uses Stet's look, icons, dialog, tooltips and shortcuts. The walking keys are handled by hand, since shortcuts doesn't report a key that's held. So is Escape, since a tooltip that's showing would keep it from shortcuts. The newspaper doesn't use extra/data_table, since it's a page of stories and not a table. Decisions aren't toasts, since they have to show where the player is looking.
+The page uses Stet's look, icons, dialog, tooltips and shortcuts, and extra/data_table for the statute book. The walking keys are handled by hand, since shortcuts doesn't report a key that's held. So is Escape, since a tooltip that's showing would keep it from shortcuts. The newspaper doesn't use extra/data_table, since it's a page of stories and not a table. Decisions aren't toasts, since they have to show where the player is looking.
