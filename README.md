@@ -69,7 +69,7 @@ These are **proved**, for every call that returns.
 - **The vote is the book's approval less the geese of the finished parades,** and never below 0. It's counted only after the fourth parade, and gives a statue exactly at 95 or more, and the goose exactly below 80. The approval comes from the same function as a paper's.
 - **A term's parade earns no best rating, and a single parade enters nothing in a term.**
 - **Starting over does nothing once a term's parade has reached the town hall.** That nothing else offers it again is only tested.
-- **A term is only forgotten once its four parades are over, or the player has said yes to a question.**
+- **A term is only forgotten once its four parades are over, or the player has said yes to a question.** That beginning a term never replaces another is only tested.
 - **The clerk has no hint for an unanswered petition on Polling Day,** and otherwise hints at the wise answer. That the page shows no other is only tested.
 
 These are **only tested**.

@@ -142,3 +142,10 @@ test "a resignation spares a term that another tab has begun meanwhile" {
   tab.click("Yes, resign")
   expect saved_term(tab) == Term(2)
 }
+
+test "beginning a term doesn't replace one that another tab has just begun" {
+  tab = open_with(none)
+  tab.store(:local, "term", saved_form(strolled_term(1)), is_heard: false)
+  tab.click("Serve a term")
+  expect tab.texts(css("h1")) == ["Goose Fair"] and saved_term(tab) == strolled_term(1)
+}
