@@ -29,13 +29,18 @@ It's written in Stet, whose pages are experimental, and has only been tried in C
 - **A move may cancel its own wobble,** as a stop of about two seconds or a sidestep of a little under one does. The pause screen says so, and the clerk asks for a brief stop, or a quick sidestep toward the side with room.
 - **The band may pass a law.** That's the price of dawdling. Being walked into from a standstill, with a still head, makes a nod of up to 22% on Goose Fair, which counts for about half a second, and of 35% on Lantern Night, which counts for about two and a half. On Market Day it's only 9%.
 - **Leaving during the bow skips the paper,** whether by starting over or by going back to the poster. The rating is kept, or in a term the decisions.
+- **A paper's buttons take two rows at most,** in windows down to 320 wide.
 
 ### A term in office
 
 - **A term is Market Day, Goose Fair, Lantern Night and Polling Day,** in order, each with its paper. No proposal comes up twice in it, except on appeal. A single parade never touches a term, and a term never changes a best rating.
 - **Polling Day** has no geese, and Goose Fair's band. Three good proposals, three bad ones and two traps stand in a shuffled order, every 10 m from 10 m. The clerk is impartial: no color, chalk or advice hints at a petition's wise answer until it's been answered.
 - **The statute book** takes a parade's decisions as he reaches the town hall. It lists each proposal once, in the order first heard, with that day and its latest answer. It opens from the poster, the term's papers and the result.
+  - Each entry is marked as the paper would mark it: wise, dithering or a blunder.
+  - Above the entries is his vote so far, as the sum that the result shows, and what it takes to be re-elected or get a statue. Once Polling Day is over, it's the result's vote. An empty book shows none.
 - **Each parade after the first ends with up to three appeals,** every 10 m after its last ordinary petition, with the town hall 7 m beyond. They're the book's blunders and then its dithers, each in the book's order. Nothing is appealed twice, and an appeal's answer replaces the book's even if it's worse.
+- **A paper prints its appeals in a Court of Appeal,** after the other stories and in the order of the route. Each says whether it was upheld or overturned, for better or worse, with the answer that the book had as the parade started, and that answer's day. "Copy the headlines" follows the printed order.
+  - The paper leads with the day's worst decision, the earliest of several, even if that's an appeal. No petition is printed twice, so that appeal has its line in the lead, and the Court has only the others. With no others, there's no Court.
 - **Laws show.** Each good or bad proposal that stands approved as a parade starts has a captioned drawing along that street, which obstructs nobody and hides no placard, line, goose or other drawing.
 - **His vote** is the book's approval, worked out like a paper's, less one for each goose startled in the finished parades, and never below 0. At 95 or more he gets a statue, at 80 to 94 he's re-elected, and below that a goose wins. Going on from the result to the poster ends the term.
 - **Short of the town hall, nothing counts.** After starting over, leaving or reloading, that parade comes again with the same petitions. From the town hall on, it can't be started over or walked again.
