@@ -29,6 +29,23 @@ test "an appeal is marked on its placard and in the paper, which lists every pet
   walk_to_paper(tab)
   expect tab.texts(css(".story q")).sorted() == asked.sorted()
   expect tab.texts(css(".story:has(.appeal) q")) == asked[8..]
+  expect tab.texts(css(".story:has(.appeal-result) q")) == asked[8..]
+  expect tab.texts(css(".appeal-result"))
+    == List.filled(3, "Upheld: it was Undecided on Market Day")
+}
+
+test "an appeal's line keeps the book's answer from before the parade, whatever another tab does" {
+  set_time_limit(120s)
+  tab = continue_term(strolled_term(2))
+  walk_to_paper(tab)
+  for elsewhere in [strolled_term(3), strolled_term(4), Term(2)] {
+    tab.store(:local, "term", serving.saved_form(elsewhere))
+    expect tab.texts(css(".appeal-result")).sorted() == [
+      "Overturned: it was Approved on Goose Fair",
+      "Overturned: it was Approved on Goose Fair",
+      "Upheld: it was Undecided on Market Day",
+    ]
+  }
 }
 
 test "nothing hints at a wise answer on Polling Day until it's been given" {

@@ -1,11 +1,18 @@
 // What the page calls things.
 import ./rules/head { Answer }
 import ./rules/proposal { Merit, Outcome }
+import ./rules/statute_book { Decision }
 
 pub table ruling(answer: Answer) -> Str {
   :approved  => "Approved"
   :rejected  => "Rejected"
   :undecided => "Undecided"
+}
+
+// What came of an appeal against `earlier`. Any change overturns it, for better or worse.
+pub fn appeal_result(earlier: Decision, answer: Answer) -> Text {
+  verdict = if answer == earlier.answer { "Upheld" } else { "Overturned" }
+  "{verdict}: it was {ruling(earlier.answer)} on {earlier.day.title}"
 }
 
 pub table gesture(answer: Answer) -> Str {

@@ -1,7 +1,7 @@
 import test_tabs { css }
 import ../rules/day { Day }
 import ../rules/postbag { Postbag }
-import ../rules/samples { decide, strolled_term }
+import ../rules/samples { decide, sample_appeal, strolled_term }
 import ../rules/term { Term }
 import ../serving { continue_term, laws, walk_to_town_hall }
 
@@ -16,7 +16,7 @@ test "each street has room for all the laws that could have been passed by then"
   (day, most) = each((Day.goose_fair, 6), (Day.lanterns, 13), (Day.polling, 22))
   var postbag = Postbag(1)
   ordinary = day.draw(edit postbag)
-  lines = day.petitions(ordinary, ordinary[..each(0..=3)]).map(it => Int(it.at))
+  lines = day.petitions(ordinary, List.filled(each(0..=3), sample_appeal)).map(it => Int(it.at))
   for count in 0..=most {
     found = places(count, lines)
     for i, at in found {

@@ -37,7 +37,11 @@ pub view Petitioner(petition: Petition, hint: Answer?) {
       </Person>
     </g>
     <g transform="translate(0 122) rotate(-2)">
-      <Placard plea={petition.proposal.plea} hint={hint} is_appeal={petition.is_appeal}/>
+      <Placard
+        plea={petition.proposal.plea}
+        hint={hint}
+        is_appeal={petition.appeal_against is not none}
+      />
       if @answer is some(given) { <Stamp answer={given}/> }
     </g>
     if petition.outcome() is some(outcome) {

@@ -6,6 +6,7 @@ import ./parade { Parade }
 import ./petition { Petition }
 import ./postbag { Postbag }
 import ./proposal { Merit, Proposal }
+import ./statute_book { Decision }
 import ./units { centimeter, meter }
 import ./walker { Across }
 
@@ -126,16 +127,20 @@ pub fn Day.geese(self) -> List<Goose> {
 const meters_between_appeals = 10
 
 // There's an ordinary proposal for each of the route's places, and the appeals come after them.
-pub fn Day.petitions(self, ordinary: [Proposal], appeals: [Proposal]) -> List<Petition> {
+pub fn Day.petitions(self, ordinary: [Proposal], appeals: [Decision]) -> List<Petition> {
   var petitions = List<Petition>(), last_meters = 0
   for place, (meters, _) in @stops() {
     petitions.push(Petition { proposal: ordinary[place], at: meters * meter })
     last_meters = meters
   }
 
-  for proposal in appeals {
+  for earlier in appeals {
     last_meters += meters_between_appeals
-    petitions.push(Petition { proposal, at: last_meters * meter, is_appeal: true })
+    petitions.push(Petition {
+      proposal: earlier.proposal,
+      at: last_meters * meter,
+      appeal_against: earlier,
+    })
   }
 
   petitions

@@ -4,7 +4,7 @@ import ./day { Day }
 import ./parade { Parade }
 import ./postbag { Postbag }
 import ./proposal { Merit }
-import ./samples { hold, petition_at, stand, swerve_up, walk }
+import ./samples { hold, sample_appeal, stand, swerve_up, walk }
 import ./units { meter }
 import ./walker { Controls }
 
@@ -83,7 +83,7 @@ fn count_flawless(parade: Parade, merits: [Merit]) -> Int {
 // A parade with fewer appeals is the same as far as it goes.
 fn with_three_appeals(day: Day) -> Parade {
   var postbag = Postbag(1)
-  appeals = List.filled(3, petition_at(1).proposal)
+  appeals = List.filled(3, sample_appeal)
   Parade(day.petitions(day.draw(edit postbag), appeals), day.geese(), day.band_pace)
 }
 

@@ -3,12 +3,13 @@ import ./head { Answer, Head }
 import ./parade { Parade }
 import ./petition { Petition }
 import ./proposal { Outcome, Proposal, approval_for, outcome_of }
+import ./statute_book { Decision }
 
 // `position` is the petition's place in the parade's list, and `head` is what it saw.
 pub data Story {
   key position: Int,
   proposal: Proposal,
-  is_appeal: Bool,
+  appeal_against: Decision?,
   head: Head,
   answer: Answer,
 }
@@ -40,8 +41,8 @@ pub fn print(parade: Parade) -> Newspaper? {
   var stories = List<Story>()
   for position, petition in parade.petitions {
     head = try petition.heard
-    Petition { proposal, is_appeal, .. } = petition
-    stories.push(Story { position, proposal, is_appeal, head, answer: head.answer() })
+    Petition { proposal, appeal_against, .. } = petition
+    stories.push(Story { position, proposal, appeal_against, head, answer: head.answer() })
   }
 
   stories.sort_by(story => story.outcome().points)
@@ -61,7 +62,7 @@ pub spec fn is_report_of(paper: Newspaper, parade: Parade) -> Bool {
 spec fn is_true_of(story: Story, parade: Parade) -> Bool {
   petition = parade.petitions.get(story.position) else return false
   story.proposal == petition.proposal
-    and story.is_appeal == petition.is_appeal
+    and story.appeal_against == petition.appeal_against
     and petition.heard == story.head
     and story.answer == story.head.answer()
 }

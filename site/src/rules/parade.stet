@@ -37,11 +37,12 @@ pub spec fn hears_only_in_passing(earlier: Parade, later: Parade) -> Bool {
 }
 
 pub fn Parade.new(petitions: [Petition], geese: [Goose], band_pace: Pace) -> Parade {
-  // Each petition keeps its proposal, its place and any mark of an appeal, and starts out unheard.
+  // Each petition keeps its proposal, its place and what it appeals against, and starts out
+  // unheard.
   claim result.petitions.size == petitions.size
   claim every i, given in petitions {
     result.petitions[i]
-      == Petition { proposal: given.proposal, at: given.at, is_appeal: given.is_appeal }
+      == Petition { proposal: given.proposal, at: given.at, appeal_against: given.appeal_against }
   }
 
   claim result.geese == geese and result.band == Band { pace: band_pace }

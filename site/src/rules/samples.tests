@@ -26,6 +26,12 @@ pub fn petition_at(meters: Int, merit: Merit = :good) -> Petition {
   Petition { proposal, at: meters * meter }
 }
 
+pub const sample_appeal = Decision {
+  proposal: petition_at(1).proposal,
+  day: :market,
+  answer: :undecided,
+}
+
 // It has no geese, and a band that's too slow to matter.
 pub fn quiet_parade(petitions: [Petition]) -> Parade { Parade(petitions, [], 1) }
 

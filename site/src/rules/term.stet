@@ -106,7 +106,11 @@ pub fn Term.laws(self) -> List<Law> {
 }
 
 fn Term.petitions_for(self, day: Day) -> List<Petition> {
-  appeals = statute_book.appeals(@book()).map(entry => entry.proposal)
+  // Each has been heard only once, so the book's answer was given on the book's day.
+  appeals = statute_book.appeals(@book()).map(entry => {
+    Decision { proposal: entry.proposal, day: entry.day, answer: entry.answer }
+  })
+
   day.petitions(@agenda[Int(day)], appeals)
 }
 

@@ -12,7 +12,7 @@ fn stroll(term: Term) -> Minutes {
 
 fn appeals(term: Term) -> List<(Text, Int)> {
   next_parade(term).petitions
-    .filter(it => it.is_appeal)
+    .filter(it => it.appeal_against is not none)
     .map(it => (it.proposal.plea, it.at / meter))
 }
 
@@ -88,7 +88,9 @@ test "the book and the appeals match a slow model" (seed: Int, slips: List<(u8, 
   for day in Day.all {
     expect appeals(term).map(it => it.0) == expected_appeals(model)
     var letters = ""
-    for Petition { proposal, .. } in next_parade(term).petitions {
+    for Petition { proposal, appeal_against, .. } in next_parade(term).petitions {
+      expect appeal_against.map(it => (it.day, it.answer))
+        == model.get(proposal.plea).map(it => (it.day, it.answer))
       wise = proposal.merit.wise_answer
       answer = slips.first_where(it => Int(it.0) % 42 == heard)?.1 else wise
       edit line = model.get_or_insert(proposal.plea, Line { day, wise, answer, hearings: 0 })

@@ -36,6 +36,7 @@ h3, .dateline, .kicker { font: bold 0.75rem var(--font-heading); letter-spacing:
 .kicker { display: flex; flex-wrap: wrap; align-items: center; gap: 0.3rem 0.6rem }
 .opinion.blunder { color: #b3243a }
 .appeal { margin-left: auto; padding: 0.1em 0.4em; border: 1.5px solid var(--ink) }
+.appeal-result { font-weight: bold }
 .evidence { color: #655a50; font-style: italic }
 
 .stories > .lead { display: flex; flex: 5 1 44rem; align-items: center; gap: 1.25rem }

@@ -44,13 +44,16 @@ view Report(story: Story) {
   <p class="kicker">
     <strong class="ruling tag {story.answer.name}">{wording.ruling(story.answer)}</strong>
     <span class="opinion {@outcome.name}">"{wording.mark(@outcome)} {opinion(@outcome)}"</span>
-    if story.is_appeal { <span class="appeal">"Appeal"</span> }
+    if story.appeal_against is not none { <span class="appeal">"Appeal"</span> }
   </p>
   <h2>{story.headline()}</h2>
   <p>
     "No. {story.position + 1}, from {story.proposal.petitioner}: "
     <q>{story.proposal.plea}</q>
   </p>
+  if story.appeal_against is some(earlier) {
+    <p class="appeal-result">{wording.appeal_result(earlier, story.answer)}</p>
+  }
   <p class="evidence">"Nod {story.head.nod.percent()}%, shake {story.head.shake.percent()}%"</p>
 }
 
