@@ -51,6 +51,13 @@ pub fn laws(tab: BrowserTab) -> List<Text> {
   })
 }
 
+// The places on the route of the stories in that part of the paper, in the order printed.
+pub fn story_numbers(tab: BrowserTab, within: Str = ".paper") -> Text {
+  tab.texts(css("{within} .story p:has(q)"))
+    .map(line => line.cut(',').0.replace("No. ", ""))
+    .join(" ")
+}
+
 pub data Statute { plea: Text, day: Text, answer: Text }
 
 // Opens the statute book, reads it and closes it again.

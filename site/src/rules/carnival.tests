@@ -6,7 +6,7 @@ fn walk_to_town_hall(edit carnival: Carnival) {
 
 fn pleas_in_print(carnival: Carnival) -> List<Text>? {
   :reading(paper) = carnival.phase else return none
-  paper.stories.map(story => story.proposal.plea).sorted()
+  paper.stories().map(story => story.proposal.plea).sorted()
 }
 
 test "each parade gets its own paper, even if it's the same day's again" (seed: Int) {

@@ -24,12 +24,19 @@ pub fn Story.headline(self) -> Str {
 
 pub fn Story.outcome(self) -> Outcome { outcome_of(@proposal.merit, @answer) }
 
+// The worst decisions rank first, and then the earliest.
+fn Story.rank(self) -> (Int, Int) { (@outcome().points, @position) }
+
 // Other files can only get one from `print`, and can't alter it.
 pub type Newspaper {
-  pub readonly stories: List<Story>,
+  pub readonly front_page: List<Story>,
+  pub readonly court_of_appeal: List<Story>,
   pub readonly geese_startled: Int,
   pub readonly shoves: Int,
 }
+
+// They're in the order printed.
+pub fn Newspaper.stories(self) -> List<Story> { @front_page + @court_of_appeal }
 
 // Bad news sells, so the blunders come first. There's no paper until the parade is over.
 pub fn print(parade: Parade) -> Newspaper? {
@@ -45,18 +52,28 @@ pub fn print(parade: Parade) -> Newspaper? {
     stories.push(Story { position, proposal, appeal_against, head, answer: head.answer() })
   }
 
-  stories.sort_by(story => story.outcome().points)
-  Newspaper { stories, geese_startled: parade.geese_startled(), shoves: parade.band.shoves }
+  // An appeal that leads the paper isn't printed again in the Court.
+  lead = stories.min_by(story => story.rank())?.position
+  court_of_appeal = stories.filter(it => it.appeal_against is not none and it.position != lead)
+  front_page = stories
+    .filter(it => it.appeal_against is none or it.position == lead)
+    .sorted_by(story => story.rank())
+  Newspaper {
+    front_page,
+    court_of_appeal,
+    geese_startled: parade.geese_startled(),
+    shoves: parade.band.shoves,
+  }
 }
 
 // Every petition is listed exactly once. No story is made up, and none has an answer that its
 // petition didn't get.
 pub spec fn is_report_of(paper: Newspaper, parade: Parade) -> Bool {
   lists_each_once = every position in 0..parade.petitions.size {
-    paper.stories.count(story => story.position == position) == 1
+    paper.stories().count(story => story.position == position) == 1
   }
 
-  lists_each_once and every story in paper.stories { is_true_of(story, parade) }
+  lists_each_once and every story in paper.stories() { is_true_of(story, parade) }
 }
 
 spec fn is_true_of(story: Story, parade: Parade) -> Bool {
@@ -68,15 +85,15 @@ spec fn is_true_of(story: Story, parade: Parade) -> Bool {
 }
 
 pub fn Newspaper.count(self, outcome: Outcome) -> Int {
-  @stories.count(story => story.outcome() == outcome)
+  @stories().count(story => story.outcome() == outcome)
 }
 
 pub fn Newspaper.approval(self) -> Int {
   claim 0 <= result <= 100
   claim (result == 100)
-    == every story in @stories { story.answer == story.proposal.merit.wise_answer }
+    == every story in @stories() { story.answer == story.proposal.merit.wise_answer }
 
-  approval_for(@stories.map(story => story.outcome()))
+  approval_for(@stories().map(story => story.outcome()))
 }
 
 pub table reputation(approval: Int) -> Str {

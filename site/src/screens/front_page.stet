@@ -18,12 +18,12 @@ pub view MorningAfter(paper: Newspaper) {
         <h1>{paper_name}</h1>
         <p class="dateline">
           <span>"{game.day.morning_after} morning"</span>
-          <span>"{game.day.title}: all {paper.stories.size} decisions"</span>
+          <span>"{game.day.title}: all {paper.stories().size} decisions"</span>
           <span>"One penny"</span>
         </p>
       </header>
       <div class="stories">
-        for rank, story in paper.stories {
+        for rank, story in paper.front_page {
           if rank == 0 {
             <LeadStory story={story}/>
             <Poll paper={paper}/>
@@ -33,9 +33,19 @@ pub view MorningAfter(paper: Newspaper) {
         }
         <InBrief paper={paper}/>
       </div>
+      if not paper.court_of_appeal.is_empty() { <CourtOfAppeal stories={paper.court_of_appeal}/> }
     </div>
     <NextSteps paper={paper}/>
   </div>
+}
+
+view CourtOfAppeal(stories: List<Story>) {
+  <section class="court" aria-labelledby="court-title">
+    <h2 id="court-title">"Court of Appeal"</h2>
+    <div class="stories">
+      for story in stories { <article class="story"><Report story={story}/></article> }
+    </div>
+  </section>
 }
 
 view Report(story: Story) {
@@ -127,7 +137,7 @@ view InBrief(paper: Newspaper) {
 }
 
 fn as_text(paper: Newspaper) -> Text {
-  headlines = paper.stories.map(story => "{wording.mark(story.outcome())} {story.headline()}")
+  headlines = paper.stories().map(story => "{wording.mark(story.outcome())} {story.headline()}")
   "{paper_name}: mayor’s approval at {paper.approval()}%\n" + headlines.join("\n")
 }
 
