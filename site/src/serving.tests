@@ -58,14 +58,17 @@ pub fn story_numbers(tab: BrowserTab, within: Str = ".paper") -> Text {
     .join(" ")
 }
 
-pub data Statute { plea: Text, day: Text, answer: Text }
+pub data Statute { plea: Text, day: Text, answer: Text, mark: Text }
 
 // Opens the statute book, reads it and closes it again.
 pub fn read_book(tab: BrowserTab) -> List<Statute> {
   tab.click("Statute book")
   cells = tab.texts(css(".book td"))
+  (answers, marks) = (tab.texts(css(".book td .tag")), tab.texts(css(".book td .opinion")))
   tab.click("Close")
-  cells.chunks(3).map(row => Statute { plea: row[0], day: row[1], answer: row[2] })
+  List.filled_by(cells.size / 3, row => {
+    Statute { plea: cells[3 * row], day: cells[3 * row + 1], answer: answers[row], mark: marks[row] }
+  })
 }
 
 pub fn walk_to_town_hall(tab: BrowserTab) {

@@ -157,8 +157,13 @@ test "a bad idea that's approved on appeal stays law, and is never appealed agai
   bad_idea = plea(term, :market, 2)
   tab = continue_term(term)
   play_appeals(tab, [:stroll, :stop, :stroll])
-  expect read_book(tab)[1]
-    == serving.Statute { plea: bad_idea, day: "Market Day", answer: "Approved" }
+  expect read_book(tab)[1] == serving.Statute {
+    plea: bad_idea,
+    day: "Market Day",
+    answer: "Approved",
+    mark: "✗ A blunder",
+  }
+
   tab.click("Next: Lantern Night")
   expect laws(tab).has(bad_idea) and not pleas(tab).has(bad_idea)
   walk_to_paper(tab)

@@ -5,4 +5,6 @@ h2 { margin: 0 }
 
 .statutes { min-height: 0; font-family: var(--font-heading) }
 .statutes :global(:is(th, td)) { padding-inline: 0.5em; font-size: inherit; white-space: normal }
-.tag { font-family: var(--font-sans); font-size: 0.9em }
+
+/* On a phone, the mark goes under the answer. */
+.verdict { display: flex; flex-wrap: wrap; align-items: baseline; gap: 0.1em 0.6em; font: bold 0.9em var(--font-sans); white-space: nowrap }

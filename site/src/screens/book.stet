@@ -3,10 +3,12 @@ import fields
 import extra/data_table { Query }
 import widgets/dialog { Dialog }
 import ../rules/head { Answer }
+import ../rules/proposal { Outcome }
 import ../rules/term { Term }
 import ../wording
+import ./opinion { Opinion }
 
-data Statute { plea: Text, day: Text, answer: Answer }
+data Statute { plea: Text, day: Text, answer: Answer, outcome: Outcome }
 Statute is fields.Fields
 
 // The book is short enough to show whole.
@@ -21,7 +23,12 @@ pub view BookButton(term: Term) {
 
 view Book(term: Term, on.close) {
   live statutes = term.book().map(entry => {
-    Statute { plea: entry.proposal.plea, day: entry.day.title, answer: entry.answer }
+    Statute {
+      plea: entry.proposal.plea,
+      day: entry.day.title,
+      answer: entry.answer,
+      outcome: entry.outcome(),
+    }
   })
 
   // Its order decides the appeals, so it can't be sorted.
@@ -46,9 +53,10 @@ view Book(term: Term, on.close) {
     >
       view cell(statute, field) {
         match field {
-          "answer" => <strong class="tag {statute.answer.name}">
-            {wording.ruling(statute.answer)}
-          </strong>
+          "answer" => <div class="verdict">
+            <strong class="tag {statute.answer.name}">{wording.ruling(statute.answer)}</strong>
+            <Opinion outcome={statute.outcome}/>
+          </div>
           else => "{@table.cell_text(statute, field)}"
         }
       }

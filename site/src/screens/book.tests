@@ -1,5 +1,5 @@
 import test_tabs { css }
-import ../rules/samples { strolled_term }
+import ../rules/samples { decide, strolled_term }
 import ../serving { open_with, read_book, saved_form }
 
 with test_tabs
@@ -17,6 +17,25 @@ test "the book lists each proposal once, with its first day and its latest answe
   // Four that he approved were left undecided on appeal.
   expect book.map(it => it.answer[..1]).join("")
     == "UUUUUU" + "AUUUUUAU" + "UUUUUUAUUUU" + "UUUUUUUU"
+}
+
+test "each entry is marked by its latest answer, whichever answer that is" {
+  var term = strolled_term(0)
+  decide(edit term, letters: "aarruu")
+  expect read_book(open_with(saved_form(term))).map(it => "{it.answer} {it.mark}") == [
+    "Approved ✓ Wise",
+    "Approved ✗ A blunder",
+    "Rejected ✗ A blunder",
+    "Rejected ✓ Wise",
+    "Undecided ? Dithering",
+    "Undecided ? Dithering",
+  ]
+
+  // Nos. 2, 3 and 5 are appealed, and Goose Fair's No. 4 is a trap.
+  decide(edit term, letters: "wwwuwwww" + "rua")
+  book = read_book(open_with(saved_form(term)))
+  expect [1, 2, 4, 9].map(row => "{book[row].answer} {book[row].mark}")
+    == ["Rejected ✓ Wise", "Undecided ? Dithering", "Approved ✗ A blunder", "Undecided ✓ Wise"]
 }
 
 test "an empty book says why, and Escape closes it" {

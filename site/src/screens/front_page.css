@@ -34,7 +34,6 @@ h3, .dateline, .kicker { font: bold 0.75rem var(--font-heading); letter-spacing:
 .stories > * { flex: 1 1 18rem; padding: 0.85rem 1rem; outline: var(--rule) }
 
 .kicker { display: flex; flex-wrap: wrap; align-items: center; gap: 0.3rem 0.6rem }
-.opinion.blunder { color: #b3243a }
 .appeal { margin-left: auto; padding: 0.1em 0.4em; border: 1.5px solid var(--ink) }
 .appeal-result { font-weight: bold }
 .evidence { color: #655a50; font-style: italic }

@@ -7,6 +7,7 @@ import ../rules/proposal { Outcome }
 import ../saved
 import ../wording
 import ./book { BookButton }
+import ./opinion { Opinion }
 import ./stars { Stars }
 
 const paper_name = "The Wobbling Bugle"
@@ -49,11 +50,9 @@ view CourtOfAppeal(stories: List<Story>) {
 }
 
 view Report(story: Story) {
-  live outcome = story.outcome()
-
   <p class="kicker">
     <strong class="ruling tag {story.answer.name}">{wording.ruling(story.answer)}</strong>
-    <span class="opinion {@outcome.name}">"{wording.mark(@outcome)} {opinion(@outcome)}"</span>
+    <Opinion outcome={story.outcome()}/>
     if story.appeal_against is not none { <span class="appeal">"Appeal"</span> }
   </p>
   <h2>{story.headline()}</h2>
@@ -65,12 +64,6 @@ view Report(story: Story) {
     <p class="appeal-result">{wording.appeal_result(earlier, story.answer)}</p>
   }
   <p class="evidence">"Nod {story.head.nod.percent()}%, shake {story.head.shake.percent()}%"</p>
-}
-
-table opinion(outcome: Outcome) -> Str {
-  :wise    => "Wise"
-  :dither  => "Dithering"
-  :blunder => "A blunder"
 }
 
 view LeadStory(story: Story) {

@@ -1,0 +1,1 @@
+.opinion.blunder { color: #b3243a }
