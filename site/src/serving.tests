@@ -67,8 +67,21 @@ pub fn read_book(tab: BrowserTab) -> List<Statute> {
   (answers, marks) = (tab.texts(css(".book td .tag")), tab.texts(css(".book td .opinion")))
   tab.click("Close")
   List.filled_by(cells.size / 3, row => {
-    Statute { plea: cells[3 * row], day: cells[3 * row + 1], answer: answers[row], mark: marks[row] }
+    Statute {
+      plea: cells[3 * row],
+      day: cells[3 * row + 1],
+      answer: answers[row],
+      mark: marks[row],
+    }
   })
+}
+
+// The figures of the sum in the statute book, as in "47% −3 44%".
+pub fn read_vote(tab: BrowserTab) -> Text {
+  tab.click("Statute book")
+  figures = tab.texts(css(".book .sum dd"))
+  tab.click("Close")
+  figures.join(" ")
 }
 
 pub fn walk_to_town_hall(tab: BrowserTab) {

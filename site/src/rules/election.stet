@@ -1,10 +1,10 @@
-// The count that ends a term.
+// The count that ends a term, and how it would go before then.
 import ./proposal { approval_for }
 import ./term { Term }
 
 pub type Ending = statue | reelected | goose_wins
 
-// Other files can only get one from `hold`. `approval` is the statute book's.
+// Other files can only get one from `hold` or `so_far`. `approval` is the statute book's.
 pub type Election { pub readonly approval: Int, pub readonly geese_startled: Int }
   claim 0 <= @approval <= 100 and @geese_startled >= 0
 
@@ -17,6 +17,16 @@ pub fn hold(term: Term) -> Election? {
   }
 
   if term.next_day() is not none { return none }
+  count_votes(term)
+}
+
+// How an election would go today. An empty book has nothing to vote on.
+pub fn so_far(term: Term) -> Election? {
+  if term.book().is_empty() { return none }
+  count_votes(term)
+}
+
+fn count_votes(term: Term) -> Election {
   Election {
     approval: approval_for(term.book().map(entry => entry.outcome())),
     geese_startled: term.finished.sum(minutes => minutes.geese_startled),

@@ -26,3 +26,13 @@ test "a book at 82 is re-elected with two geese, and not with three" {
 }
 
 expect Election { approval: 3, geese_startled: 9 }.vote() == 0
+
+test "the vote so far counts the finished parades, and ends as the result" {
+  sums = [0, 1, 2, 3, 4].map(parades => {
+    so_far(strolled_term(parades)).map(it => "{it.approval} - {it.geese_startled} = {it.vote()}")
+      else "none"
+  })
+
+  expect sums == ["none", "40 - 0 = 40", "47 - 3 = 44", "48 - 5 = 43", "54 - 5 = 49"]
+  expect so_far(strolled_term(4)) == hold(strolled_term(4))
+}

@@ -2,11 +2,13 @@
 import fields
 import extra/data_table { Query }
 import widgets/dialog { Dialog }
+import ../rules/election
 import ../rules/head { Answer }
 import ../rules/proposal { Outcome }
 import ../rules/term { Term }
 import ../wording
 import ./opinion { Opinion }
+import ./vote { VoteSum }
 
 data Statute { plea: Text, day: Text, answer: Answer, outcome: Outcome }
 Statute is fields.Fields
@@ -44,6 +46,14 @@ view Book(term: Term, on.close) {
       <h2>"The statute book"</h2>
       <button autofocus on.click={on.close()}>"Close"</button>
     </header>
+    if election.so_far(term) is some(count) {
+      <div class="standing">
+        <VoteSum
+          election={count}
+          label={if term.next_day() is none { "His vote" } else { "His vote so far" }}
+        />
+      </div>
+    }
     <data_table.Table
       table={@table}
       label="Proposals heard this term"

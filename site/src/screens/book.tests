@@ -38,10 +38,20 @@ test "each entry is marked by its latest answer, whichever answer that is" {
     == ["Rejected ✓ Wise", "Undecided ? Dithering", "Approved ✗ A blunder", "Undecided ✓ Wise"]
 }
 
-test "an empty book says why, and Escape closes it" {
+test "the book shows his vote so far, and what it takes to win" {
+  tab = open_with(saved_form(strolled_term(2)))
+  tab.click("Statute book")
+  expect tab.texts(css(".book .sum dt"))
+    == ["Approval in the statute book", "Less 3 geese startled", "His vote so far"]
+  expect tab.texts(css(".book .sum dd")) == ["47%", "−3", "44%"]
+  expect tab.is_visible("It takes 80% to be re-elected, and 95% for a statue.")
+}
+
+test "an empty book says why and shows no vote, and Escape closes it" {
   tab = open_with(saved_form(strolled_term(0)))
   tab.click("Statute book")
   expect tab.is_visible("Nothing is entered until he first reaches the town hall.")
+  expect not tab.has_text(css(".book"), "%")
   tab.press("escape")
   expect tab.count(css(".book")) == 0 and tab.is_focused("Statute book")
 }
@@ -50,10 +60,15 @@ test "a full book fits a small screen" {
   set_time_limit(120s)
   tab = open_with(saved_form(strolled_term(4)))
   tab.click("Statute book")
-  for (width, height) in [(320, 568), (480, 320)] {
+  for (width, height) in [(320, 568), (320, 480), (480, 320)] {
     tab.resize(width, height)
     book = tab.bounding_box(css(".book"))
     expect book.y >= 0.0 and book.y + book.height <= F64(height)
     expect not tab.overflows_horizontally(css(".book, .statutes"))
+
+    // The sum is above the entries, and leaves at least three of them in view.
+    (sum, entries) = (tab.bounding_box(css(".standing")), tab.bounding_box(css(".statutes")))
+    third = tab.bounding_boxes(css(".book tbody tr"))[2]
+    expect sum.y + sum.height <= entries.y and third.y + third.height <= entries.y + entries.height
   }
 }

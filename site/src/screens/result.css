@@ -12,15 +12,9 @@
   text-align: center;
 }
 
-h1, p, dl, dd { margin: 0 }
+h1, p { margin: 0 }
 h1 { color: #c92f43; font: italic bold 2.3em / 1 var(--font-heading) }
 
-.sum { display: grid; gap: 0.3em }
-.sum div { display: flex; align-items: baseline; justify-content: space-between; gap: 1em }
-dt, dd { color: inherit; font: inherit; text-align: left }
-.vote { padding-top: 0.2em; border-top: 4px double var(--ink); font-size: 1.6em; font-weight: bold }
-
-.small-print { color: #655a50; font-size: 0.85em; font-style: italic }
 .choices { display: flex; flex-wrap: wrap; justify-content: center; gap: 0.5rem; font-family: var(--font-sans) }
 
 @media (orientation: portrait) {

@@ -3,6 +3,7 @@ import ../art/endings { EndingPicture }
 import ../game
 import ../rules/election { Election, Ending }
 import ./book { BookButton }
+import ./vote { VoteSum }
 
 table verdict(ending: Ending) -> (Str, Str) {
   :statue     => ("He gets a statue!", "It’s the first time that his head has kept still.")
@@ -19,15 +20,7 @@ pub view ElectionResult(election: Election) {
       (headline, remark) = verdict(@ending)
       <h1>{headline}</h1>
       <p>{remark}</p>
-      <dl class="sum">
-        <div><dt>"Approval in the statute book"</dt><dd>"{election.approval}%"</dd></div>
-        <div>
-          <dt>"Less {election.geese_startled.with_noun("goose", "geese")} startled"</dt>
-          <dd>"−{election.geese_startled}"</dd>
-        </div>
-        <div class="vote"><dt>"His vote"</dt><dd>"{election.vote()}%"</dd></div>
-      </dl>
-      <p class="small-print">"It takes 80% to be re-elected, and 95% for a statue."</p>
+      <VoteSum election={election} label="His vote"/>
       <div class="choices">
         <button class="primary" on.click={game.end_term()}>"End the term"</button>
         if game.term is some(term) { <BookButton term={term}/> }

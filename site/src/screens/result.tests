@@ -1,7 +1,7 @@
 import test_tabs { BrowserTab, css }
 import ../rules/samples { decide, strolled_term }
 import ../rules/term { Term }
-import ../serving { continue_term, read_book, saved_form, saved_term }
+import ../serving { continue_term, read_book, read_vote, saved_form, saved_term }
 
 with test_tabs
 
@@ -25,7 +25,7 @@ test "the result shows the sum, and the ending's own picture" {
   )
   tab = continue_term(term)
   expect tab.texts(css(".sum dd")).join(" ") == sum and tab.texts(css("h1")).join("") == headline
-  expect picture(tab).starts_with(subject) and read_book(tab).size == 33
+  expect picture(tab).starts_with(subject) and read_book(tab).size == 33 and read_vote(tab) == sum
 }
 
 test "the result comes again after a reload, until going on from it ends the term" {
