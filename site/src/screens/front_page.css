@@ -54,7 +54,9 @@ h3, .dateline, .kicker { font: bold 0.75rem var(--font-heading); letter-spacing:
 .court > h2 { margin: 0; padding: 0.45rem 0; font-size: 1.7rem; font-variant: small-caps; text-align: center }
 
 .next-steps { position: sticky; bottom: 0; display: flex; flex-wrap: wrap; justify-content: center; gap: 0.5rem; padding: 0.7rem; background: var(--ink) }
-.next-steps > :global(button) { flex: 0 1 10.5rem }
+
+/* At least two fit in a row, however narrow the window is. */
+.next-steps > :global(button) { flex: 0 1 min(10.5rem, 50% - 0.25rem); min-width: 0; padding-inline: 0.25rem; font-size: min(1rem, 4.4vw) }
 
 @media (max-width: 620px) {
   .stories > .lead { flex-direction: column; gap: 0.75rem }

@@ -2,6 +2,8 @@ import test_tabs { css, wait }
 import ../playing { faultless_market_day, pass_petitions, patchy_market_day, play, start }
 import ../rules/proposal { Proposal }
 import ../rules/proposals
+import ../rules/samples { strolled_term }
+import ../serving { continue_term, walk_to_paper }
 
 with test_tabs
 
@@ -96,4 +98,19 @@ test "starting over during the bow cancels the paper" {
   tab.press("r")
   wait(4s)
   expect tab.count(css(".confetti")) == 0 and tab.texts(css("h1")) == ["Market Day"]
+}
+
+test "a paper's four buttons take two rows at most, with their labels whole" {
+  set_time_limit(180s)
+  tab = if each(true, false) { continue_term(strolled_term(1)) } else { start("Goose Fair") }
+  tab.set_frame_rate(4)
+  walk_to_paper(tab)
+  expect tab.is_visible("Next: Lantern Night")  // No label is longer.
+  for (width, height) in [(320, 568), (360, 640), (390, 800), (480, 320), (640, 360)] {
+    tab.resize(width, height)
+    buttons = tab.bounding_boxes(css(".next-steps > button"))
+    expect buttons.size == 4 and Set.of(buttons.map(it => it.y.to_fixed(0))).size <= 2
+    expect tab.bounding_box(css(".next-steps")).height <= 110.0
+    expect not tab.overflows_horizontally(css(".breakfast-table, .next-steps > button"))
+  }
 }
