@@ -51,7 +51,7 @@ h3, .dateline, .kicker { font: bold 0.75rem var(--font-heading); letter-spacing:
 .in-brief { display: grid; align-content: center; gap: 0.3rem; background: #eee4ca }
 
 .court { border-top: 4px double var(--ink) }
-.court > h2 { margin: 0; padding: 0.45rem 0; font-size: 1.7rem; font-variant: small-caps; text-align: center }
+.court > h2 { margin: 0; padding: 0.45rem 0; border-bottom: var(--rule); font-size: 1.7rem; font-variant: small-caps; text-align: center }
 
 .next-steps { position: sticky; bottom: 0; display: flex; flex-wrap: wrap; justify-content: center; gap: 0.5rem; padding: 0.7rem; background: var(--ink) }
 
