@@ -59,3 +59,10 @@ test "a record that no play could have made counts as none" {
 
   expect record.term() is none
 }
+
+// The game saved this after Goose Fair, before it had a Court of Appeal.
+const old_term: [u8] = embed "old_term.json"
+
+test "a term that an earlier version saved goes on as it was" {
+  expect read(old_term.utf8_lossy()) == strolled_term(2)
+}
