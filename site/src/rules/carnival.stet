@@ -29,6 +29,14 @@ pub type Carnival {
 }
   // The paper that's being read is about the parade that was just walked.
   claim if @phase is :reading(paper) { @parade.is_over() and is_report_of(paper, @parade) }
+  // Each appeal is against what the book had as this parade started. A single parade has none.
+  claim every petition in @parade.petitions {
+    if @term is some(term) {
+      term.is_true_to_book(petition)
+    } else {
+      petition.appeal_against is none
+    }
+  }
   // The bow never waits, so the paper comes out by itself.
   claim if @phase is :waiting { not @parade.is_over() }
   // Only a tick or a fresh start changes the parade, and so the head or a decision.

@@ -128,6 +128,12 @@ const meters_between_appeals = 10
 
 // There's an ordinary proposal for each of the route's places, and the appeals come after them.
 pub fn Day.petitions(self, ordinary: [Proposal], appeals: [Decision]) -> List<Petition> {
+  claim every petition in result {
+    if petition.appeal_against is some(earlier) {
+      appeals.has(earlier) and earlier.proposal == petition.proposal
+    }
+  }
+
   var petitions = List<Petition>(), last_meters = 0
   for place, (meters, _) in @stops() {
     petitions.push(Petition { proposal: ordinary[place], at: meters * meter })

@@ -22,6 +22,15 @@ pub fn hold(term: Term) -> Election? {
 
 // How an election would go today. An empty book has nothing to vote on.
 pub fn so_far(term: Term) -> Election? {
+  claim (result is none) == term.book().is_empty()
+  claim if result is some(election) {
+    election.approval == approval_for(term.book().map(entry => entry.outcome()))
+      and election.geese_startled == term.finished.sum(minutes => minutes.geese_startled)
+  }
+
+  // Once Polling Day is over, the book never tells him anything but the result.
+  claim if term.finished.size == 4 and result is not none { result == hold(term) }
+
   if term.book().is_empty() { return none }
   count_votes(term)
 }

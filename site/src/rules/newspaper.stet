@@ -43,6 +43,13 @@ pub fn print(parade: Parade) -> Newspaper? {
   claim (result is none) == not parade.is_over()
   claim (result is none) == (parade.walker.distance < parade.length)
   claim if result is some(paper) { is_report_of(paper, parade) }
+  claim if result is some(paper) {
+    leads_with_the_worst(paper.front_page, paper.court_of_appeal)
+  }
+
+  claim if result is some(paper) {
+    has_appeals_in_court(paper.front_page, paper.court_of_appeal)
+  }
 
   if not parade.is_over() { return none }
   var stories = List<Story>()
@@ -52,18 +59,27 @@ pub fn print(parade: Parade) -> Newspaper? {
     stories.push(Story { position, proposal, appeal_against, head, answer: head.answer() })
   }
 
-  // An appeal that leads the paper isn't printed again in the Court.
-  lead = stories.min_by(story => story.rank())?.position
-  court_of_appeal = stories.filter(it => it.appeal_against is not none and it.position != lead)
-  front_page = stories
-    .filter(it => it.appeal_against is none or it.position == lead)
-    .sorted_by(story => story.rank())
+  (front_page, court_of_appeal) = lay_out(stories)
   Newspaper {
     front_page,
     court_of_appeal,
     geese_startled: parade.geese_startled(),
     shoves: parade.band.shoves,
   }
+}
+
+// Shares the stories between the front page and the Court. An appeal that leads the paper isn't
+// printed again in the Court.
+fn lay_out(stories: [Story]) -> (List<Story>, List<Story>) {
+  proved require every i, story in stories { story.position == i }
+  claim is_permutation(result.0 + result.1, stories)
+  claim leads_with_the_worst(result.0, result.1)
+  claim has_appeals_in_court(result.0, result.1)
+
+  lead = stories.min_by(story => story.rank())?.position
+  court = stories.filter(it => it.appeal_against is not none and it.position != lead)
+  front = stories.filter(it => it.appeal_against is none or it.position == lead)
+  (front.sorted_by(story => story.rank()), court)
 }
 
 // Every petition is listed exactly once. No story is made up, and none has an answer that its
@@ -82,6 +98,23 @@ spec fn is_true_of(story: Story, parade: Parade) -> Bool {
     and story.appeal_against == petition.appeal_against
     and petition.heard == story.head
     and story.answer == story.head.answer()
+}
+
+// No decision is worse than the lead, and none that's as bad came earlier. That goes for appeals
+// too.
+spec fn leads_with_the_worst(front: [Story], court: [Story]) -> Bool {
+  lead = front.first() else return court.is_empty()
+  every story in front + court {
+    lead.outcome().points < story.outcome().points
+      or (lead.outcome() == story.outcome() and lead.position <= story.position)
+  }
+}
+
+// The Court has only appeals, in the order of the route. No appeal is anywhere else but the lead.
+spec fn has_appeals_in_court(front: [Story], court: [Story]) -> Bool {
+  has_only_appeals = every story in court { story.appeal_against is not none }
+  is_in_order = every i in 1..court.size { court[i - 1].position < court[i].position }
+  has_only_appeals and is_in_order and every i in 1..front.size { front[i].appeal_against is none }
 }
 
 pub fn Newspaper.count(self, outcome: Outcome) -> Int {

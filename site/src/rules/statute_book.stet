@@ -27,6 +27,12 @@ pub fn compile(decisions: [Decision]) -> List<Entry> {
     entry.was_appealed == (decisions.count(it => it.proposal == entry.proposal) > 1)
   }
 
+  // Until an entry has been appealed, its answer was given on its day.
+  claim every entry in result {
+    entry.was_appealed
+      or decisions.last_where(it => it.proposal == entry.proposal)?.day == entry.day
+  }
+
   // They're in the order first heard.
   claim every i in 1..result.size {
     first_heard(decisions, result[i - 1]) < first_heard(decisions, result[i])
@@ -48,6 +54,11 @@ pub fn compile(decisions: [Decision]) -> List<Entry> {
 
     invariant every entry in book {
       entry.was_appealed == (decisions[..done].count(it => it.proposal == entry.proposal) > 1)
+    }
+
+    invariant every entry in book {
+      entry.was_appealed
+        or decisions[..done].last_where(it => it.proposal == entry.proposal)?.day == entry.day
     }
 
     invariant every i in 0..book.size {

@@ -105,7 +105,22 @@ pub fn Term.laws(self) -> List<Law> {
   @book().filter(entry => entry.answer == :approved).filter_map(entry => entry.proposal.law)
 }
 
+// An appeal is against the book's answer to that same proposal. It's also the last decision that
+// was really made on it, so no paper can put an answer on the wrong day.
+pub spec fn Term.is_true_to_book(self, petition: Petition) -> Bool {
+  earlier = petition.appeal_against else return true
+  is_in_book = any entry in @book() {
+    entry.proposal == petition.proposal
+      and entry.answer == earlier.answer
+      and entry.day == earlier.day
+  }
+
+  is_in_book and @decisions().last_where(it => it.proposal == petition.proposal) == earlier
+}
+
 fn Term.petitions_for(self, day: Day) -> List<Petition> {
+  claim every petition in result { @is_true_to_book(petition) }
+
   // Each has been heard only once, so the book's answer was given on the book's day.
   appeals = statute_book.appeals(@book()).map(entry => {
     Decision { proposal: entry.proposal, day: entry.day, answer: entry.answer }
@@ -115,6 +130,10 @@ fn Term.petitions_for(self, day: Day) -> List<Petition> {
 }
 
 pub fn Term.next_parade(self) -> Parade? {
+  claim if result is some(parade) {
+    every petition in parade.petitions { @is_true_to_book(petition) }
+  }
+
   day = try @next_day()
   Parade(@petitions_for(day), day.geese(), day.band_pace)
 }
