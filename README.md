@@ -59,7 +59,8 @@ These are **proved**, for every call that returns.
 - **Swerving makes a shake.** Any swerve sets a resting head moving sideways. A twelfth of a second into a sidestep, a nearly still head is shaking. That needs a clear road, 10 cm of room, a shake that was under 10%, and a mayor who was standing or going straight at full speed. What's left of either move by the time he reaches a line is only tested.
 - **A swing goes on long after its cause.** Left alone, one of 1% to 100% keeps at least 99.7% of its energy in each tick, of which there are 240 a second. A swerve can't disturb a nod, nor a change of pace a shake.
 - **A petition is answered as he passes it,** from the head as it is in that tick. It's never answered sooner, and no later tick changes it. A new parade has each petition that it was given, in its place and unheard, and a still head.
-- **The newspaper lists every petition exactly once,** with that answer, its headline and whether it was an appeal, and has no other stories. It can be printed exactly when the parade is over. The paper that the game holds for reading is always of the parade that was just walked, and no screen can make up another. Approval is 100% exactly when every answer was wise.
+- **The newspaper lists every petition exactly once,** with that answer, its headline and any decision that it appealed against, and has no other stories. It can be printed exactly when the parade is over. The paper that the game holds for reading is always of the parade that was just walked, and no screen can make up another. Approval is 100% exactly when every answer was wise.
+- **The paper leads with the day's worst decision,** the earliest of several, whether or not it's an appeal. The Court of Appeal has every other appeal, in the order of the route, and nothing else.
 - **The keys never move the head directly.** Its next state depends only on its last, and on the change in the walker's speed, which is always what his feet really did. A nod can't grow without a change of pace, nor a shake without a swerve, and a swing that's left alone dies down. Only the frame loop can run a tick, so no handler can swing the head, and the drawing of the street never asks which keys are held. No claim stops game.stet from passing that on in a var.
 - **The keys don't steer him during the bow.**
 - **A pause leaves the parade as it was.** Pausing, resuming and ending the wait don't change it, and nor does a tick during the pause or the wait. Resuming leads to the wait exactly when he's short of the town hall. Pausing and resuming do nothing on the poster or the paper. That it takes a held move to end the wait is only tested.
@@ -70,8 +71,10 @@ These are **proved**, for every call that returns.
 - **The book lists every proposal of the finished parades exactly once,** in the order first heard, with that day and its last answer, and has no other entries. What a parade hands in is each of its petitions, with the answer that his head gave it, and it has nothing to hand in short of the town hall. The page enters nothing else.
 - **No parade counts twice,** or out of its turn, and entering one leaves the earlier ones as they were. That the parade which is due is accepted is only tested, and so is getting the term to and from the browser's storage.
 - **The appeals are the book's first three blunders and then dithers,** leaving out any that have been heard twice. No wise answer is appealed. Putting them on the route is only tested.
+- **An appeal's earlier answer is the one that the book had as its parade started,** with the day on which that answer was given. A single parade has no appeals. Wording it as upheld or overturned is only tested.
 - **The laws in force are those of the proposals that stand approved.** That each good or bad proposal has its own is only tested.
-- **The vote is the book's approval less the geese of the finished parades,** and never below 0. It's counted only after the fourth parade, and gives a statue exactly at 95 or more, and the goose exactly below 80. The approval comes from the same function as a paper's.
+- **The vote is the book's approval less the geese of the finished parades,** and never below 0. The election is held only after the fourth parade, and gives a statue exactly at 95 or more, and the goose exactly below 80. The approval comes from the same function as a paper's.
+- **The book's vote is that same sum,** and there's one exactly when the book has an entry. After the fourth parade, it's never anything but the result's. That the page hands the book the right term is only tested.
 - **A term's parade earns no best rating, and a single parade enters nothing in a term.**
 - **Starting over does nothing once a term's parade has reached the town hall.** That nothing else offers it again is only tested.
 - **A term is only forgotten once its four parades are over, or the player has said yes to a question.** That beginning a term never replaces another is only tested.
@@ -82,11 +85,11 @@ These are **only tested**.
 - Which stops and sidesteps count, as listed below, how big a nod the band's shove makes, and that a swing halves in three seconds.
 - What's on each day's route. No proposal comes up twice in a term except on appeal, nor in the first run through the three single parades.
 - That each parade can be walked without a mistake or a startled goose. That's tried with every run of appeals, and in all 560 of Polling Day's orders.
-- That a parade which is left comes again with the same petitions, that a damaged term counts as none, and that two tabs share a term.
+- That a parade which is left comes again with the same petitions, that a damaged term counts as none, that one from before the Court of Appeal goes on as it was, and that two tabs share a term.
 - The frame loop: he walks at the same pace at 10, 50 and 144 frames a second, and a stall moves him on by only a tenth of a second. The paper comes out after the bow.
-- Ratings under 100%, the stars, and the order of the stories.
-- What the page draws from the rules, since no claim can say what a view shows: the head, the gauges, the lines, the stamps, the printed front page, the book and the result. So is that each street has room for all its laws, clear of the placards, the lines and the geese.
-- That no key moves the drawn head by itself, and that the street's screen, the pause screen, the book and the result fit windows down to 320 by 568 and 480 by 320.
+- Ratings under 100%, the stars, the order of the stories between the lead and the Court, and that the copied headlines follow the printed order.
+- What the page draws from the rules, since no claim can say what a view shows: the head, the gauges, the lines, the stamps, the printed paper, the book with its marks and its sum, and the result. So is that each street has room for all its laws, clear of the placards, the lines and the geese.
+- That no key moves the drawn head by itself, and that the street's screen, the pause screen, the book and the result fit windows down to 320 by 568 and 480 by 320, where a paper's buttons take two rows at most.
 - Which key or button makes which move, what's held after a pause, and that a tooltip takes no press from a shortcut.
 - The wait and its prompts, against a model, and that a paused parade's paper matches an unpaused one's. The band's hopping is a CSS animation, so a test sees only the class that stops it.
 - Saving, and that a saved rating which isn't a whole number counts as none too.
@@ -124,7 +127,7 @@ Room is the distance to the curb that he's stepping toward, and the road is 132 
 - He passes a petition when his feet cross its line, on whichever side of the road he is.
 - Besides good and bad proposals there are traps, which are best left undecided.
 - Approval is the average, rounded down, of 100 for a wise answer, 40 for dithering and 0 for a blunder. Stars come at 60, 80 and 100.
-- The paper leads with the blunders, and numbers each story by its place on the route.
+- After the lead, the paper's ordinary stories go from blunders to dithering to wise ones. It numbers each story by its place on the route.
 - A law's drawing is on a billboard over the sidewalk. They're spread along the street in the book's order, and don't change until the next parade.
 - Once a petition is answered on Polling Day, its placard and line take their usual color and chalk.
 - The poster has the statute book only while there's a term.
