@@ -51,50 +51,66 @@ It's written in Stet, whose pages are experimental, and has only been tried in C
 
 ### What's proved and what's tested
 
-These are **proved**, for every call that returns.
+These are **proved** of the game's rules. The proofs stop short of three things, which are only tested:
+
+- **What the page shows,** and which key or button makes which move.
+- **Saving and reading back.** That's more than reloads: the book, the appeals, the laws and the vote all come from the term as it's read back.
+- **Scoring short of perfect.** It's proved which answers are wise, and that approval is 100% exactly when they all are. Whether a wrong answer is dithering or a blunder, that a blunder is worse, and any approval under 100% are only tested. The lead story, the appeals and the vote rest on those.
+
+The head:
 
 - **The larger motion gives the answer.** It's undecided exactly when both swings are under 20% of a full one. Otherwise it's approved if the nod is wider than the shake, and rejected if it isn't.
-- **A swing's width is measured fairly.** It counts bend and momentum alike, and the neck can't bend beyond it in the next tick. Its percentage is that width, rounded down and at most 100, and never contradicts the answer.
-- **Braking makes a nod.** Any braking throws a resting head forward. A full stop from full speed, going straight, leaves a nearly still head nodding, whatever wobble it had. That needs a clear road: the band 35 cm behind, and no goose in the next 105.
-- **Swerving makes a shake.** Any swerve sets a resting head moving sideways. A twelfth of a second into a sidestep, a nearly still head is shaking. That needs a clear road, 10 cm of room, a shake that was under 10%, and a mayor who was standing or going straight at full speed. What's left of either move by the time he reaches a line is only tested.
-- **A swing goes on long after its cause.** Left alone, one of 1% to 100% keeps at least 99.7% of its energy in each tick, of which there are 240 a second. A swerve can't disturb a nod, nor a change of pace a shake.
-- **A petition is answered as he passes it,** from the head as it is in that tick. It's never answered sooner, and no later tick changes it. A new parade has each petition that it was given, in its place and unheard, and a still head.
-- **The newspaper lists every petition exactly once,** with that answer, its headline and any decision that it appealed against, and has no other stories. It can be printed exactly when the parade is over. The paper that the game holds for reading is always of the parade that was just walked, and no screen can make up another. Approval is 100% exactly when every answer was wise.
-- **The paper leads with the day's worst decision,** the earliest of several, whether or not it's an appeal. The Court of Appeal has every other appeal, in the order of the route, and nothing else.
-- **The keys never move the head directly.** Its next state depends only on its last, and on the change in the walker's speed, which is always what his feet really did. A nod can't grow without a change of pace, nor a shake without a swerve, and a swing that's left alone dies down. Only the frame loop can run a tick, so no handler can swing the head, and the drawing of the street never asks which keys are held. No claim stops game.stet from passing that on in a var.
-- **The keys don't steer him during the bow.**
-- **A pause leaves the parade as it was.** Pausing, resuming and ending the wait don't change it, and nor does a tick during the pause or the wait. Resuming leads to the wait exactly when he's short of the town hall. Pausing and resuming do nothing on the poster or the paper. That it takes a held move to end the wait is only tested.
-- **A decision is final.** Short of starting over or leaving, no step of the rules takes one back or moves him backward, and the page's `pause` and `resume` can't put back an earlier copy of the game. That no other code in game.stet does so is only tested.
-- **A goose stops him dead** if it's standing up to 70 cm ahead and less than 34 to either side, unless the band is pushing him. Clear of both, he walks just as he would on an empty road. Neither hinders a sidestep. The band never slows him, and pushes only while it touches him, at no more than its own pace.
-- **A saved rating outside 0 to 100 counts as none.** A new rating replaces that or a worse one, and other days keep theirs. Getting them to and from the browser's storage is only tested.
-- **A parade can't get stuck.** From his first step to the town hall, the band gains at least its pace in every tick, and never passes him.
-- **The book lists every proposal of the finished parades exactly once,** in the order first heard, with that day and its last answer, and has no other entries. What a parade hands in is each of its petitions, with the answer that his head gave it, and it has nothing to hand in short of the town hall. The page enters nothing else.
-- **No parade counts twice,** or out of its turn, and entering one leaves the earlier ones as they were. That the parade which is due is accepted is only tested, and so is getting the term to and from the browser's storage.
-- **The appeals are the book's first three blunders and then dithers,** leaving out any that have been heard twice. No wise answer is appealed. Putting them on the route is only tested.
-- **An appeal's earlier answer is the one that the book had as its parade started,** with the day on which that answer was given. A single parade has no appeals. Wording it as upheld or overturned is only tested.
-- **The laws in force are those of the proposals that stand approved.** That each good or bad proposal has its own is only tested.
-- **The vote is the book's approval less the geese of the finished parades,** and never below 0. The election is held only after the fourth parade, and gives a statue exactly at 95 or more, and the goose exactly below 80. The approval comes from the same function as a paper's.
-- **The book's vote is that same sum,** and there's one exactly when the book has an entry. After the fourth parade, it's never anything but the result's. That the page hands the book the right term is only tested.
-- **A term's parade earns no best rating, and a single parade enters nothing in a term.**
-- **Starting over does nothing once a term's parade has reached the town hall.** That nothing else offers it again is only tested.
-- **A term is only forgotten once its four parades are over, or the player has said yes to a question.** That beginning a term never replaces another is only tested.
-- **The clerk has no hint for an unanswered petition on Polling Day,** and otherwise hints at the wise answer. That the page shows no other is only tested.
+- **A swing's width is measured fairly.** It counts bend and momentum alike, and the neck can't bend beyond it in the next tick, of which there are 240 a second. Its percentage is that width, rounded down and at most 100, and never contradicts the answer.
+- **Braking makes a nod.** Any braking throws a resting head forward. A full stop from full speed, going straight, leaves a nearly still head nodding. That needs a clear road: the band at least 35 cm behind, and no goose in the next 105 cm.
+- **Swerving makes a shake.** Any swerve sets a resting head moving sideways. A twelfth of a second into a sidestep, a nearly still head is shaking. That needs a clear road, 10 cm of room, a shake that was under 10%, and a mayor who was standing or going straight at full speed. What's left of a nod or a shake by the time he reaches a line is only tested.
+- **A swing goes on long after its cause.** Left alone it dies down, but a swing of 1% to 100% keeps at least 99.7% of its energy in each tick. A swerve can't disturb a nod, nor a change of pace a shake.
+- **The keys never move the head directly.** It moves only as time passes, by its own swing and by real changes in the walker's speed. A nod can't grow without a change of pace, nor a shake without a swerve. The drawing of the street never asks which keys are held, but that nothing else tells it is only tested.
 
-These are **only tested**.
+A parade:
+
+- **A petition is answered as he passes it,** from the head as it is in that tick, and never sooner. A new parade starts with a still head, and with every petition that it was given in its place and unheard.
+- **A decision stands for the rest of the parade.** Short of starting over or leaving, no step of the rules takes one back or moves him backward, and nor does pausing or resuming. That the rest of the page never puts back an earlier copy of the game is only tested.
+- **A pause leaves the parade as it was,** and so does the wait after it. He waits exactly when he's short of the town hall. Pausing and resuming do nothing on the poster or the paper. That it takes a move to end the wait is only tested. Letting go of "Hold to walk" to reach Pause comes before the pause, so it brakes like any other stop.
+- **A goose stops him dead** if it's standing up to 70 cm ahead and less than 34 cm to either side, unless the band is pushing him. The band never slows him, and pushes only while it touches him, at no more than its own pace. Clear of both, he walks as he would on an empty road, and neither hinders a sidestep.
+- **A parade can't get stuck.** From his first step to the town hall, the band keeps up at least its own pace, and never passes him.
+- **The keys don't steer him during the bow.**
+- **The clerk has no hint for an unanswered petition on Polling Day,** and otherwise hints at the wise answer.
+
+The paper:
+
+- **The newspaper lists every petition exactly once,** with its answer, its headline and any decision that it appealed against, and has no other stories. It can be printed exactly when the parade is over, and is always about the parade that was just walked.
+- **It leads with the day's worst decision,** the earliest of several, whether or not it's an appeal. The Court of Appeal has every other appeal, in the order of the route, and nothing else.
+- **A saved rating outside 0 to 100 counts as none.** A new rating replaces that or a worse one, and other days keep theirs.
+
+A term:
+
+- **The book lists every proposal of the finished parades exactly once,** with its last answer, and has no other entries. A parade hands in each of its petitions with the answer that his head gave it, and nothing short of the town hall. The book is put together in the order first heard, with each entry's first day, but that they stay so afterward is only tested.
+- **No parade counts twice,** or out of its turn, and entering one leaves the earlier ones as they were. That the parade which is due does get entered is only tested.
+- **The appeals chosen are the book's blunders and then its dithers, three at most,** leaving out any that have been appealed before. No wise answer is chosen. That those are the ones on the route, marked as appeals, is only tested.
+- **An appeal's earlier answer is the one that the book had as its parade started,** with the day on which that answer was given. A single parade has no appeals.
+- **The laws in force are those of the proposals that stand approved.** That each good or bad proposal has its own is only tested.
+- **The vote is the book's approval less the geese startled in the finished parades,** and never below 0. The election is held only after the fourth parade, and gives a statue exactly at 95 or more, and the goose exactly below 80. That the book's approval is worked out like a paper's is only tested.
+- **The book's vote is that same sum,** and there's one exactly when the book has an entry. After the fourth parade, it's never anything but the result's.
+- **A term's parade earns no best rating, and a single parade enters nothing in a term.**
+- **Starting over does nothing once a term's parade has reached the town hall.** That nothing else offers that parade again is only tested.
+- **The game ends a term only once its four parades are over, or the player has said yes to a question.** That doesn't stop one from being lost because it can't be saved or read back. That beginning a term never replaces another is only tested.
+
+These are **only tested** too.
 
 - Which stops and sidesteps count, as listed below, how big a nod the band's shove makes, and that a swing halves in three seconds.
 - What's on each day's route. No proposal comes up twice in a term except on appeal, nor in the first run through the three single parades.
 - That each parade can be walked without a mistake or a startled goose. That's tried with every run of appeals, and in all 560 of Polling Day's orders.
 - That a parade which is left comes again with the same petitions, that a damaged term counts as none, that one from before the Court of Appeal goes on as it was, and that two tabs share a term.
 - The frame loop: he walks at the same pace at 10, 50 and 144 frames a second, and a stall moves him on by only a tenth of a second. The paper comes out after the bow.
-- Ratings under 100%, the stars, the order of the stories between the lead and the Court, and that the copied headlines follow the printed order.
-- What the page draws from the rules, since no claim can say what a view shows: the head, the gauges, the lines, the stamps, the printed paper, the book with its marks and its sum, and the result. So is that each street has room for all its laws, clear of the placards, the lines and the geese.
+- The stars, the order of the stories between the lead and the Court, and that the copied headlines follow the printed order.
+- What the page draws from the rules, since no claim can say what a view shows: the head, the gauges, the lines, the stamps, the printed paper, the book with its marks and its sum, and the result. That includes wording an appeal as upheld or overturned, handing the book the right term, and showing no hint on Polling Day.
+- That each street has room for all its laws, clear of the placards, the lines and the geese.
 - That no key moves the drawn head by itself, and that the street's screen, the pause screen, the book and the result fit windows down to 320 by 568 and 480 by 320, where a paper's buttons take two rows at most.
-- Which key or button makes which move, what's held after a pause, and that a tooltip takes no press from a shortcut.
+- What's held after a pause, and that a tooltip takes no press from a shortcut.
 - The wait and its prompts, against a model, and that a paused parade's paper matches an unpaused one's. The band's hopping is a CSS animation, so a test sees only the class that stops it.
 - Saving, and that a saved rating which isn't a whole number counts as none too.
 
-Overflow, as of the distance walked or the count of ticks, is **checked at run time**. No parade comes near it.
+The proofs assume that nothing panics. Overflow, as of the distance walked or the count of ticks, is **checked at run time**. No parade comes near it.
 
 A test checks that the sound plays without an error, but nobody has listened to it.
 
