@@ -78,3 +78,95 @@ test "one tap, one click or one Enter changes the sound once" {
     expect tab.is_visible(next_label)
   }
 }
+
+// The move is held by a thumb that comes and goes around the tap in each of these ways, or by a
+// key.
+type Grip = throughout | lifted_mid_tap | landed_mid_tap | by_key
+
+table Move | label: Str {
+  right    | "Hold to walk"
+  up       | "Sidestep up"
+  down     | "Sidestep down"
+}
+
+fn state(tab: BrowserTab) -> List<Text> {
+  wait(500ms)
+  tab.texts(css("h1, button, .prompt, .held, .distance"))
+    + ["{tab.count(css("[aria-label=Mute]"))}"]
+}
+
+// Whatever buttons the page has there, so that one that's added later is tried too.
+fn buttons_within(tab: BrowserTab, area: Str) -> List<Text> {
+  List.filled_by(tab.count(css("{area} button")), i => {
+    tab.name_of(css("{area} button:nth-of-type({i + 1})"))
+  })
+}
+
+test "a tap on any button over the street does just what a click does, whatever holds a move" {
+  set_time_limit(180s)
+  area = each(".top-bar", "dialog")
+  (grip, move, width, height) = each(
+    (Grip.throughout, Move.right, 390, 844),
+    (Grip.throughout, Move.up, 844, 390),
+    (Grip.lifted_mid_tap, Move.down, 390, 844),
+    (Grip.landed_mid_tap, Move.right, 844, 390),
+    (Grip.by_key, Move.right, 390, 844),
+    (Grip.by_key, Move.down, 844, 390),
+  )
+
+  // The walking buttons take no new touch while the pause screen shows.
+  if area == "dialog" and grip == :landed_mid_tap { return }
+  first = start_on_phone(width, height)
+  if area == "dialog" { first.press("p") }
+  buttons = buttons_within(first, area)
+  first.close()
+  expect buttons.size >= 2
+
+  for button in buttons {
+    clicked = start_on_phone(width, height)
+    clicked.key_down(move.name)
+    if area == "dialog" { clicked.press("p") }
+    if grip == :lifted_mid_tap { clicked.key_up(move.name) }
+    clicked.click(button)
+    expected = state(clicked)
+    clicked.close()
+
+    tab = start_on_phone(width, height)
+    if grip == :by_key { tab.key_down(move.name) }
+    if grip is :throughout | :lifted_mid_tap { hold(tab, move.label) }
+    if area == "dialog" { tab.press("p") }
+    tab.finger_down(button, 15.0, 15.0, finger: 2)
+    if grip == :lifted_mid_tap { tab.finger_up(finger: 1) }
+    if grip == :landed_mid_tap { hold(tab, move.label) }
+    tab.finger_up(finger: 2)
+    expect state(tab) == expected
+    tab.close()
+  }
+}
+
+test "a touch that slides off a button, or that the phone cancels, doesn't press it" {
+  set_time_limit(120s)
+  tab = start_on_phone(390, 844)
+  if each(false, true) { hold(tab, "Hold to walk") }
+  tab.finger_down("Pause", 15.0, 15.0, finger: 2)
+  if each(false, true) {
+    tab.cancel_touch()
+  } else {
+    tab.finger_move("Pause", 15.0, 150.0, finger: 2)
+    tab.finger_up(finger: 2)
+  }
+
+  expect not tab.is_visible("March on")
+}
+
+test "a thumb that shifts during a pause stays held, until it's lifted" {
+  set_time_limit(120s)
+  tab = start_on_phone(390, 844)
+  hold(tab, "Hold to walk")
+  wait(1s)
+  tap_with_second_thumb(tab, "Pause")
+  tab.finger_move("March on", 15.0, 15.0, finger: 1)
+  expect tab.texts(css(".held")) == ["Hold to walk"]
+  tab.finger_up(finger: 1)
+  expect tab.count(css(".held")) == 0 and tab.is_visible("March on")
+}
