@@ -19,24 +19,24 @@ pub view TopBar() {
       }
     </ol>
     <div class="tools">
-      <button
+      <TapButton
         class="icon"
         aria-label={if saved.is_muted { "Unmute" } else { "Mute" }}
         data-tip="Sound"
         data-tip-keys="M"
-        on.click={saved.toggle_sound()}
+        on.press={saved.toggle_sound()}
       >
         <Icon name={if saved.is_muted { icons.volume_x } else { icons.volume_2 }}/>
-      </button>
-      <button
+      </TapButton>
+      <TapButton
         class="icon"
         aria-label="Pause"
         data-tip="Pause"
         data-tip-keys="P"
-        on.click={game.pause()}
+        on.press={game.pause()}
       >
         <Icon name={icons.pause}/>
-      </button>
+      </TapButton>
     </div>
   </header>
   <Tooltips/>
@@ -51,10 +51,34 @@ pub view PauseDialog(...dialog) {
       </p>
       <p>"A stop of about two seconds, or a sidestep of a little under one, can cancel itself."</p>
       <div class="row">
-        <button class="primary" autofocus on.click={game.resume()}>"March on"</button>
-        if game.can_restart { <button on.click={game.restart()}>"Start over"</button> }
-        <button on.click={game.go_to_poster()}>"All parades"</button>
+        <TapButton class="primary" autofocus on.press={game.resume()}>"March on"</TapButton>
+        if game.can_restart { <TapButton on.press={game.restart()}>"Start over"</TapButton> }
+        <TapButton on.press={game.go_to_poster()}>"All parades"</TapButton>
       </div>
     </div>
   </Dialog>
+}
+
+// A browser makes no click of a tap while another finger is down, so this hears taps for itself.
+view TapButton(on.press, children: view(), ...button) {
+  // A touch that turns into a scroll has an end, but no pointerup.
+  var is_tapped = false
+
+  <button
+    on.click={on.press()}
+    on.pointerup={
+      @is_tapped = event.touch and 0.0 <= event.x <= event.width and 0.0 <= event.y <= event.height
+    }
+    on.touchend={
+      if not @is_tapped { return }
+      @is_tapped = false
+
+      // Any click that followed would press this again, or whatever has come up in its place.
+      event.prevent_default()
+      on.press()
+    }
+    ...
+  >
+    children()
+  </button>
 }
