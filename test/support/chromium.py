@@ -11,8 +11,16 @@ import tempfile
 import threading
 import time
 
-# The page gets frames only when a script asks, so a parade is quick and always goes the same way.
-MANUAL_FRAMES = """
+# The page gets the same random numbers on every run, and frames only when a script asks for them.
+REPEATABLE = """
+  let seed = 1
+  Math.random = () => (seed = seed * 48271 % 2147483647) / 2147483647
+  crypto.getRandomValues = array => {
+    const bytes = new Uint8Array(array.buffer, array.byteOffset, array.byteLength)
+    bytes.set(bytes.map(() => Math.random() * 256))
+    return array
+  }
+
   let now = 0, lastId = 0, waiting = new Map()
   window.requestAnimationFrame = callback => (waiting.set(++lastId, callback), lastId)
   window.cancelAnimationFrame = id => waiting.delete(id)
@@ -36,7 +44,7 @@ class Tab:
         self.session = self.send("Target.attachToTarget", flatten=True, **target)["sessionId"]
         self.send("Page.enable")
         self.send("Emulation.setFocusEmulationEnabled", enabled=True)
-        self.send("Page.addScriptToEvaluateOnNewDocument", source="{" + MANUAL_FRAMES + "}")
+        self.send("Page.addScriptToEvaluateOnNewDocument", source="{" + REPEATABLE + "}")
 
     def send(self, method, **params):
         """Sends a DevTools command, and returns its result."""
@@ -122,6 +130,18 @@ class Tab:
         self.walk(90)
         self.wait_for(".paper")
         self.run("Promise.all(document.getAnimations().map(it => it.finished))")
+
+
+def contrast(one, other):
+    """WCAG's ratio between two colors, from 1 to 21. Each is red, green and blue, up to 255."""
+
+    def luminance(color):
+        shares = (it / 255 for it in color[:3])
+        linear = (it / 12.92 if it <= 0.04045 else ((it + 0.055) / 1.055) ** 2.4 for it in shares)
+        return sum(weight * it for weight, it in zip((0.2126, 0.7152, 0.0722), linear))
+
+    darker, lighter = sorted((luminance(one), luminance(other)))
+    return (lighter + 0.05) / (darker + 0.05)
 
 
 class QuietFiles(http.server.SimpleHTTPRequestHandler):
