@@ -32,6 +32,13 @@ main {
   outline: none;
 }
 
+/* A browser may print no backgrounds, and a paper runs on over as many sheets as it takes. */
+@media print {
+  .tag { border: 1.5px solid; background: none; color: var(--tone) }
+  :is(html, body, main):has(.paper) { background: none }
+  main:has(.paper):not(:has(dialog)) { display: block; height: auto }
+}
+
 .lobby { position: relative; display: flex; flex: 1; flex-direction: column; min-height: 0 }
 .stage { position: relative; flex: 1; overflow: hidden; container-type: size; user-select: none }
 

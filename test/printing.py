@@ -71,6 +71,14 @@ def check_paper(tab):
         assert screen(tab) == before, "printing changed the screen"
 
 
+def check_open_book(tab):
+    tab.click("Statute book")
+    tab.finish_animations()
+    [sheet] = print_sheets(tab, **A4)
+    assert all(pdf.squeeze(row) in sheet for row in tab.texts(".book tbody tr"))
+    tab.click("Close")
+
+
 with open_tab() as tab:
     tab.click("Serve a term")
     for next_step in "Goose Fair", "Lantern Night", "Polling Day", "The election":
@@ -78,6 +86,7 @@ with open_tab() as tab:
         check_paper(tab)
         if next_step == "Lantern Night":
             check_goose_fair(tab)
+            check_open_book(tab)
         check_ink(tab)
         tab.click(f"Next: {next_step}")
     tab.wait_for(".result")

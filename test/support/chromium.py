@@ -129,7 +129,10 @@ class Tab:
     def walk_to_paper(self):
         self.walk(90)
         self.wait_for(".paper")
-        self.run("Promise.all(document.getAnimations().map(it => it.finished))")
+        self.finish_animations()
+
+    def finish_animations(self):
+        self.run("document.getAnimations().forEach(it => it.finish())")
 
 
 def contrast(one, other):

@@ -70,3 +70,18 @@ h3, .dateline, .kicker { font: bold 0.75rem var(--font-heading); letter-spacing:
 }
 
 @keyframes hot-off-the-press { from { transform: scale(0.05) rotate(-540deg) } }
+
+/* The statute book opens inside .next-steps, and is then printed in the paper's place. */
+@media print {
+  .breakfast-table { padding: 0; background: none }
+  .breakfast-table:not(:has(:global(dialog))) { display: block; overflow: visible }
+
+  /* Taking the animation away would make it play again afterward. */
+  .paper { width: auto; padding: 0; background: none; box-shadow: none; transform: none !important }
+
+  .stories > * { break-inside: avoid }
+  .court > h2 { break-after: avoid }
+
+  .next-steps { display: contents; background: none }
+  .next-steps > :global(button) { display: none }
+}
