@@ -1,5 +1,6 @@
 @import "stet/look";
 @import "./daylight.css";
+@import "./street_unit.css";
 
 @palette { color: #c42f3f; gray: warm }
 
@@ -63,7 +64,7 @@ kbd { padding: 0 0.35em; border: 2px solid var(--ink); border-bottom-width: 4px;
   border: 3px solid var(--ink);
   border-radius: var(--radius);
   background: var(--gold);
-  font: bold clamp(0.85rem, 2.4vw, 1.7rem) var(--font-sans);
+  font: bold clamp(0.85 * var(--unit), 2.4vw, 1.7 * var(--unit)) var(--font-sans);
   text-align: center;
 }
 
