@@ -1,4 +1,5 @@
 """Drives the built site in Chromium, for the settings that a page test can't make."""
+import base64
 import contextlib
 import fcntl
 import functools
@@ -82,6 +83,25 @@ class Tab:
 
     def boxes(self, selector):
         return self.each(selector, "it.getBoundingClientRect().toJSON()")
+
+    def pixels(self):
+        """Takes a picture of the window, and returns a function from x and y to their color."""
+        picture = self.send("Page.captureScreenshot")["data"]
+        width, colors = self.run(f"""(async () => {{
+          const bytes = Uint8Array.from(atob("{picture}"), it => it.charCodeAt(0))
+          const bitmap = await createImageBitmap(new Blob([bytes]))
+          const pen = new OffscreenCanvas(bitmap.width, bitmap.height).getContext("2d")
+          pen.drawImage(bitmap, 0, 0)
+          const {{ data }} = pen.getImageData(0, 0, bitmap.width, bitmap.height)
+          return [bitmap.width, btoa(Array.from(data, it => String.fromCharCode(it)).join(""))]
+        }})()""")
+        colors = base64.b64decode(colors)
+
+        def color_at(x, y):
+            start = 4 * (int(y) * width + int(x))
+            return tuple(colors[start:start + 3])
+
+        return color_at
 
     def wait_for(self, selector):
         deadline = time.monotonic() + 60
