@@ -46,8 +46,49 @@ def check_stop(tab):
     assert seen_levels(tab)[2] > band + 20
 
 
+def check_bars(tab):
+    """Each bar has to show its length, the level that the page gave it, and any mark at 20%."""
+    is_ink = ink_test(tab)
+    levels = tab.each(".track .level", "parseFloat(it.style.width)")
+    names = tab.texts(".gauge > :first-child")
+    for name, track, level in zip(names, tab.boxes(".track"), levels, strict=True):
+        # The corners are rounded.
+        for x in columns(track)[6:-6]:
+            edge = range(round(track["top"]) - 2, round(track["top"]) + 2)
+            assert any(is_ink(x, y) for y in edge), f"{name}'s length doesn't show"
+
+        mark = track["left"] + 0.2 * track["width"]
+        end = track["left"] + level / 100 * track["width"]
+        near_mark = [x for x in columns(track) if name != "Band" and abs(x - mark) <= 5]
+        for x in columns(track):
+            if x not in near_mark and abs(x - end) > 1.5:
+                assert is_ink(x, middle(track)) == (x < end), f"{name} doesn't show {level}%"
+        if near_mark:
+            inked = {is_ink(x, middle(track)) for x in near_mark}
+            assert inked == {False, True}, f"{name}'s mark doesn't show at {level}%"
+
+
+def check_parade(tab):
+    """Takes each bar from empty to well past the mark, and the band's on to full."""
+    tab.click("Market Day")
+    check_bars(tab)
+    tab.walk(2)
+    for key in "ArrowUp", "ArrowDown":
+        tab.key_down(key, key)
+        tab.wait(0.4)
+        tab.key_up(key, key)
+        check_bars(tab)
+    for _ in range(3):
+        tab.wait(3)
+        check_bars(tab)
+    assert tab.texts(".shoving")
+
+
 with open_tab() as tab:
     for theme in "light", "dark":
-        tab.visit()
         force_colors(tab, theme)
-        check_stop(tab)
+        for window in (1024, 600), (390, 664):
+            tab.resize(*window)
+            for check in check_parade, check_stop:
+                tab.visit()
+                check(tab)
