@@ -46,17 +46,19 @@ def check_stop(tab):
     assert seen_levels(tab)[2] > band + 20
 
 
+def shows_edge(is_ink, box, corner):
+    """Whether the box's top edge is inked all along, but for its rounded corners."""
+    edge = range(round(box["top"]) - 2, round(box["top"]) + 2)
+    return all(any(is_ink(x, y) for y in edge) for x in columns(box)[corner:-corner])
+
+
 def check_bars(tab):
     """Each bar has to show its length, the level that the page gave it, and any mark at 20%."""
     is_ink = ink_test(tab)
     levels = tab.each(".track .level", "parseFloat(it.style.width)")
     names = tab.texts(".gauge > :first-child")
     for name, track, level in zip(names, tab.boxes(".track"), levels, strict=True):
-        # The corners are rounded.
-        for x in columns(track)[6:-6]:
-            edge = range(round(track["top"]) - 2, round(track["top"]) + 2)
-            assert any(is_ink(x, y) for y in edge), f"{name}'s length doesn't show"
-
+        assert shows_edge(is_ink, track, corner=6), f"{name}'s length doesn't show"
         mark = track["left"] + 0.2 * track["width"]
         end = track["left"] + level / 100 * track["width"]
         near_mark = [x for x in columns(track) if name != "Band" and abs(x - mark) <= 5]
@@ -71,6 +73,8 @@ def check_bars(tab):
 def check_parade(tab):
     """Takes each bar from empty to well past the mark, and the band's on to full."""
     tab.click("Market Day")
+    is_ink = ink_test(tab)
+    assert all(shows_edge(is_ink, it, corner=12) for it in tab.boxes(".foot"))
     check_bars(tab)
     tab.walk(2)
     for key in "ArrowUp", "ArrowDown":

@@ -23,6 +23,13 @@ p { margin: 0 }
 .band-gauge .level { background: var(--gold) }
 .band-gauge.shoving .level { background: #ff8d8d }
 
+/* A high-contrast theme replaces every color but its own. The mark's outline shows it on a level. */
+@media (forced-colors: active) {
+  .track, .foot { outline: 1px solid CanvasText }
+  .level, .band-gauge .level, .band-gauge.shoving .level { background: Highlight }
+  .still-zone { border-right-style: solid; outline: 2px solid Canvas; background: none }
+}
+
 .note { position: relative; height: calc(6.3 * var(--unit)); padding: calc(0.55 * var(--unit)) var(--unit); border-radius: var(--radius); background: var(--cream); color: var(--ink) }
 .distance { position: absolute; right: var(--unit); font-weight: bold }
 .asker { padding-right: 2.6em; color: #6d5a62; font-size: 0.9em }
