@@ -2,7 +2,28 @@
 """Presses keys as other keyboard layouts report them."""
 from support.chromium import open_tab
 
-CTRL = 2
+ALT, CTRL, META, SHIFT = 1, 2, 4, 8
+
+# What each layout types on the keys that are a US keyboard's letters, from Q to M.
+US = "qwertyuiopasdfghjklzxcvbnm"
+NON_LATIN = {
+    "Russian": "йцукенгшщзфывапролдячсмить",
+    "Greek": ";ςερτυθιοπασδφγηξκλζχψωβνμ",
+    "Hebrew": "/'קראטוןםפשדגכעיחלךזסבהנמצ",
+    "Persian": "ضصثقفغعهخحشسیبلاتنمظطزرذدپ",
+    "Hindi": "ौैाीूबहगदजोे्िुपरकतॆंमनवलस",
+    "Thai": "ๆไำพะัีรนยฟหกดเ้่าสผปแอิืท",
+}
+LATIN = {
+    "US": US,
+    "Dvorak": "',.pyfgcrlaoeuidhtn;qjkxbm",
+    "Colemak": "qwfpgjluy;arstdhneizxcvbkm",
+    "French": "azertyuiopqsdfghjklwxcvbn,",
+    "Turkish F": "fgğıodrnhpuieaütkmljövcçzs",
+    "US with AltGr": "äåé®þüúíóöáßðfghjœøæx©vbñµ",
+}
+MOVES = "wsd"
+SHORTCUTS = {"p": ["pause"], "r": ["restart"], "m": ["sound"]}
 
 
 def state(tab):
@@ -39,6 +60,25 @@ def check_ticket(tab):
     assert effects(tab, "r", "KeyS") == ["move"]
 
 
+def check_layout(tab, name, typed, meant):
+    """Each key has to do what the letter in `meant` does on a US keyboard, unless it's a move."""
+    for place, key, letter in zip(US, typed, meant, strict=True):
+        code, where = f"Key{place.upper()}", f"{name}: {key} in the place of {place}"
+        expected = ["move"] if place in MOVES else SHORTCUTS.get(letter, [])
+
+        # The second press is with Caps Lock, and ends any pause that the first began.
+        for it in key, key.upper():
+            assert effects(tab, it, code) == expected, where
+        if place not in MOVES and (place in SHORTCUTS or letter in SHORTCUTS):
+            assert effects(tab, key, code, autoRepeat=True) == [], where
+            for modifier in ALT, CTRL, META, SHIFT:
+                assert effects(tab, key, code, modifiers=modifier) == [], where
+
+
 with open_tab() as tab:
     tab.click("Market Day")
+    for name, typed in LATIN.items():
+        check_layout(tab, name, typed, meant=typed)
+    for name, typed in NON_LATIN.items():
+        check_layout(tab, name, typed, meant=US)
     check_ticket(tab)
