@@ -52,7 +52,9 @@ pub view PauseDialog(...dialog) {
       <p>"A stop of about two seconds, or a sidestep of a little under one, can cancel itself."</p>
       <div class="row">
         <TapButton class="primary" autofocus on.press={game.resume()}>"March on"</TapButton>
-        if game.can_restart { <TapButton on.press={game.restart()}>"Start over"</TapButton> }
+        if game.can_restart {
+          <TapButton on.press={game.restart()}>"Start over"</TapButton>
+        }
         <TapButton on.press={game.go_to_poster()}>"All parades"</TapButton>
       </div>
     </div>
