@@ -60,6 +60,11 @@ def check_ticket(tab):
     assert effects(tab, "r", "KeyS") == ["move"]
 
 
+def with_caps_lock(key):
+    """Python's capital of the sign µ is a Greek letter, which that key never types."""
+    return key if key == "µ" else key.upper()
+
+
 def check_layout(tab, name, typed, meant):
     """Each key has to do what the letter in `meant` does on a US keyboard, unless it's a move."""
     for place, key, letter in zip(US, typed, meant, strict=True):
@@ -67,7 +72,7 @@ def check_layout(tab, name, typed, meant):
         expected = ["move"] if place in MOVES else SHORTCUTS.get(letter, [])
 
         # The second press is with Caps Lock, and ends any pause that the first began.
-        for it in key, key.upper():
+        for it in key, with_caps_lock(key):
             assert effects(tab, it, code) == expected, where
         if place not in MOVES and (place in SHORTCUTS or letter in SHORTCUTS):
             assert effects(tab, key, code, autoRepeat=True) == [], where

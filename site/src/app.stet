@@ -60,7 +60,7 @@ fn press_key(event: KeyEvent) {
   // Moves come first, since on some layouts the key for a sidestep types R.
   if input.press_key(event) { return }
 
-  shortcut = @listener.press(event, commands) else return
+  shortcut = @listener.press(input.with_latin_letter(event), commands) else return
   if event.repeat { return }
   match shortcut {
     :pause => toggle_pause()

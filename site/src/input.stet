@@ -1,4 +1,5 @@
 // What the player is holding down.
+import browser { RegExp }
 import ./rules/walker { Controls, Sidestep }
 
 pub type Move = walk | up | down
@@ -39,6 +40,16 @@ pub fn press_key(event: KeyEvent) -> Bool {
   event.prevent_default()
   @held[:keyboard(event.code)] = move
   true
+}
+
+// Marks count, since some alphabets' vowels are marks, such as the one on a Hindi keyboard's R.
+const non_latin_letter = `^(?!\p{sc=Latin}|\p{sc=Common}|\p{sc=Inherited})[\p{Letter}\p{Mark}]`
+
+// A key that types a non-Latin letter stands for the letter in its place on a US keyboard.
+pub fn with_latin_letter(event: KeyEvent) -> KeyEvent {
+  if not RegExp(non_latin_letter, "u").test(event.key) { return event }
+  letter = event.code.strip_prefix("Key") else return event
+  KeyEvent { ..event, key: letter.lower_ascii() }
 }
 
 pub fn release_key(event: KeyEvent) { _ = @held.swap_remove(:keyboard(event.code)) }
