@@ -1,4 +1,5 @@
 // The strip above the street, which shows how the parade is going, and can pause it.
+import browser
 import icons { Icon }
 import widgets/dialog { Dialog }
 import widgets/tooltips { Tooltips }
@@ -61,19 +62,26 @@ pub view PauseDialog(...dialog) {
   </Dialog>
 }
 
-// A browser makes no click of a tap while another finger is down, so this hears taps for itself.
+// A browser makes no click of a tap while another finger is down, so this hears those for itself.
 view TapButton(on.press, children: view(), ...button) {
+  var began_alone = true
+
   // A touch that turns into a scroll has an end, but no pointerup.
   var is_tapped = false
 
   <button
     on.click={on.press()}
+    on.touchstart={
+      @began_alone = fingers_down(event.handle) == 1
+      @is_tapped = false
+    }
     on.pointerup={
       @is_tapped = event.touch and 0.0 <= event.x <= event.width and 0.0 <= event.y <= event.height
     }
     on.touchend={
-      if not @is_tapped { return }
-      @is_tapped = false
+      // A lone tap is left to be a click, so that a double tap is still known for one.
+      is_alone = @began_alone and fingers_down(event.handle) == 0
+      if is_alone or not @is_tapped { return }
 
       // Any click that followed would press this again, or whatever has come up in its place.
       event.prevent_default()
@@ -83,4 +91,8 @@ view TapButton(on.press, children: view(), ...button) {
   >
     children()
   </button>
+}
+
+fn fingers_down(event: EventHandle) -> Int {
+  browser.event_of(event)?.as<TouchEvent>()?.touches.size else panic("that wasn't a touch")
 }
