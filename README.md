@@ -16,6 +16,7 @@ It's written in Stet, whose pages are experimental, and has only been tried in C
 
     stet run --watch    # serves the page
     stet test           # runs the tests, some of them in Chromium
+    stet test --scripts # also runs test/, which needs Python 3.10 and Chromium
     stet prove          # proves the claims
     stet release        # writes the site to site/dist
 
@@ -30,6 +31,18 @@ It's written in Stet, whose pages are experimental, and has only been tried in C
 - **The band may pass a law.** That's the price of dawdling. Being walked into from a standstill, with a still head, makes a nod of up to 22% on Goose Fair, which counts for about half a second, and of 35% on Lantern Night, which counts for about two and a half. On Market Day it's only 9%.
 - **Leaving during the bow skips the paper,** whether by starting over or by going back to the poster. The rating is kept, or in a term the decisions.
 - **A paper's buttons take two rows at most,** in windows down to 320 wide.
+- **A second thumb can press any button above the street or on the pause screen,** while the first holds a move. A tap acts once, as the finger lifts from the button, and presses nothing that comes up under it. A finger that stays down through a pause stays held, as a key does.
+- **A printed paper has every story once,** in the screen's order, on as many sheets as it takes, and none is split between two. It has no buttons or tablecloth, and its answers need no backgrounds. While the statute book is open, that's printed instead.
+- **The street's screen fits at any default font from 16 to 24 px,** in every window that it fits at 16, and the street keeps at least three quarters of its height. Its text grows only as far as the window has room, which on most phones is little or not at all. The other screens follow the setting, the pause screen among them, and scroll if they must.
+- **In a high-contrast theme,** light or dark, each gauge shows its whole length and its level, and Nod and Shake their 20% marks. The walking buttons are outlined.
+- **P, R and M go by the letter that a key types.** A key that types a non-Latin letter, or a vowel sign as in Hindi, goes by its place on a US keyboard. W, S and D always go by their places, and a key for a move is only that move.
+
+### Limits
+
+- A mouse has to let go of "Hold to walk" to reach Pause, which brakes.
+- The walking buttons take no new touch while the pause screen shows, so taking up two moves during a pause needs a keyboard.
+- Where a sidestep's key types R, as on Colemak, starting over is on the pause screen.
+- A saved term that can't be read counts as none, without a word.
 
 ### A term in office
 
@@ -70,7 +83,7 @@ A parade:
 
 - **A petition is answered as he passes it,** from the head as it is in that tick, and never sooner. A new parade starts with a still head, and with every petition that it was given in its place and unheard.
 - **A decision stands for the rest of the parade.** Short of starting over or leaving, no step of the rules takes one back or moves him backward, and nor does pausing or resuming. That the rest of the page never puts back an earlier copy of the game is only tested.
-- **A pause leaves the parade as it was,** and so does the wait after it. He waits exactly when he's short of the town hall. Pausing and resuming do nothing on the poster or the paper. That it takes a move to end the wait is only tested. Letting go of "Hold to walk" to reach Pause comes before the pause, so it brakes like any other stop.
+- **A pause leaves the parade as it was,** and so does the wait after it. He waits exactly when he's short of the town hall. Pausing and resuming do nothing on the poster or the paper. That it takes a move to end the wait is only tested. Letting go of "Hold to walk" to reach Pause, as a mouse must, comes before the pause, so it brakes like any other stop.
 - **A goose stops him dead** if it's standing up to 70 cm ahead and less than 34 cm to either side, unless the band is pushing him. The band never slows him, and pushes only while it touches him, at no more than its own pace. Clear of both, he walks as he would on an empty road, and neither hinders a sidestep.
 - **A parade can't get stuck.** From his first step to the town hall, the band keeps up at least its own pace, and never passes him.
 - **The keys don't steer him during the bow.**
@@ -109,6 +122,16 @@ These are **only tested** too.
 - What's held after a pause, and that a tooltip takes no press from a shortcut.
 - The wait and its prompts, against a model, and that a paused parade's paper matches an unpaused one's. The band's hopping is a CSS animation, so a test sees only the class that stops it.
 - Saving, and that a saved rating which isn't a whole number counts as none too.
+
+The second thumb, printing, large fonts, high contrast and keyboard layouts are **all five tested, and none is proved.** The tests use headless Chromium's emulation, so none has been tried on a real phone, printer, theme or keyboard, or in another browser.
+
+| What | Where | What's tested | What isn't |
+|-|-|-|-|
+| A second thumb | site/src/thumbs.tests, test/double_taps.py | A tap on each button does what a click does, a pause by thumb changes no answer on Market Day, and a double tap presses nothing else | A pen, and a touch that scrolls the pause screen |
+| Printing | test/printing.py | A term's four papers as PDFs, on A4, Letter, A5 and A4 sideways, at 16 and 24 px: each story is whole, once and in order, with no button, and the screen is unchanged. Also the print styles' colors | How the sheets look, since the script reads only their words |
+| Large fonts | test/large_fonts.py | Lantern Night's start at 20 and 24 px in 80 windows, and that a paper and the pause screen follow the setting | The longest pleas and a route with appeals, which are tested only at 16 px |
+| High contrast | test/forced_colors.py | Each bar's length, level and mark, read from pictures of a light theme and a dark one | The other screens |
+| Keyboard layouts | test/keyboard_layouts.py | The 26 letters' keys on twelve layouts | Input methods, as for Japanese |
 
 The proofs assume that nothing panics. Overflow, as of the distance walked or the count of ticks, is **checked at run time**. No parade comes near it.
 
@@ -150,6 +173,6 @@ Room is the distance to the curb that he's stepping toward, and the road is 132 
 
 ## The code
 
-It's all in site/src. rules/ has the rules and their claims, with no vars or views, and parade.stet there is the place to start. carnival.stet ties a parade to its paper, term.stet ties four of them to statute_book.stet and election.stet, term_record.stet is how a term is saved, moves.stet has the proofs about stops and sidesteps, and the claims about the whole page are in app.stet. game.stet, input.stet and saved.stet have the state. art/ has the drawings, screens/ has the HTML around them, and sound/ has the band.
+The game is all in site/src. rules/ has the rules and their claims, with no vars or views, and parade.stet there is the place to start. carnival.stet ties a parade to its paper, term.stet ties four of them to statute_book.stet and election.stet, term_record.stet is how a term is saved, moves.stet has the proofs about stops and sidesteps, and the claims about the whole page are in app.stet. game.stet, input.stet and saved.stet have the state. art/ has the drawings, screens/ has the HTML around them, and sound/ has the band. The scripts in test/ drive the built site in Chromium, for what a page test can't do.
 
 The page uses Stet's look, icons, dialog, tooltips and shortcuts, and extra/data_table for the statute book. The walking keys are handled by hand, since shortcuts doesn't report a key that's held. So is Escape, since a tooltip that's showing would keep it from shortcuts. The newspaper doesn't use extra/data_table, since it's a page of stories and not a table. Decisions aren't toasts, since they have to show where the player is looking.
