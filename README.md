@@ -41,6 +41,7 @@ It's written in Stet, whose pages are experimental, and has only been tried in C
 
 - A mouse has to let go of "Hold to walk" to reach Pause, which brakes.
 - The walking buttons take no new touch while the pause screen shows, so taking up two moves during a pause needs a keyboard.
+- A tap that begins with no other finger down is lost if another finger lands and lifts before it ends.
 - Where a sidestep's key types R, as on Colemak, starting over is on the pause screen.
 - A saved term that can't be read counts as none, without a word.
 
