@@ -44,7 +44,8 @@ def effects(tab, key, code, **more):
     return [name for name in before if before[name] != after[name]]
 
 
-def check_ticket(tab):
+def check_examples(tab):
+    """A few keys whose effects are written out by hand, and not worked out from the layouts."""
     russian = [("з", "KeyP", "pause"), ("ь", "KeyM", "sound"), ("к", "KeyR", "restart")]
     for key, code, effect in russian + [("π", "KeyP", "pause")]:
         assert effects(tab, key, code, modifiers=CTRL) == [], key
@@ -86,4 +87,4 @@ with open_tab() as tab:
         check_layout(tab, name, typed, meant=typed)
     for name, typed in NON_LATIN.items():
         check_layout(tab, name, typed, meant=US)
-    check_ticket(tab)
+    check_examples(tab)

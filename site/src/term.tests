@@ -4,15 +4,13 @@ import test_tabs { BrowserTab, css, wait }
 import ./playing { Trick, play }
 import ./rules/day { Day }
 import ./rules/flawless { Attempt }
-import ./rules/samples { next_parade, strolled_term }
+import ./rules/samples { next_parade, plea, strolled_term }
 import ./rules/term { Term }
 import ./rules/walker { Controls }
 import ./serving { continue_term, laws, new_term, pleas, read_book, saved_term, walk_to_paper }
 import ./wording
 
 with test_tabs
-
-fn plea(term: Term, day: Day, number: Int) -> Text { term.agenda[Int(day)][number - 1].plea }
 
 test "an appeal is marked on its placard and in the paper, which lists every petition once" {
   set_time_limit(120s)

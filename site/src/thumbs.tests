@@ -15,7 +15,9 @@ fn start_on_phone(width: Int, height: Int) -> BrowserTab {
   tab
 }
 
-fn hold(tab: BrowserTab, label: Str) { tab.finger_down(label, 10.0, 10.0, finger: 1) }
+fn hold_with_first_thumb(tab: BrowserTab, label: Str) {
+  tab.finger_down(label, 10.0, 10.0, finger: 1)
+}
 
 fn tap_with_second_thumb(tab: BrowserTab, label: Str) {
   tab.finger_down(label, 15.0, 15.0, finger: 2)
@@ -27,7 +29,7 @@ test "a second thumb pauses him in his stride, 2 m short of a bad idea" {
   (width, height) = each((390, 844), (844, 390))
   lifts_both = each(false, true)
   tab = start_on_phone(width, height)
-  hold(tab, "Hold to walk")
+  hold_with_first_thumb(tab, "Hold to walk")
   wait(6s)
   while tab.texts(css(".distance")) != ["2 m"] { wait(200ms) }
 
@@ -40,7 +42,7 @@ test "a second thumb pauses him in his stride, 2 m short of a bad idea" {
     tab.tap("March on")
     wait(1s)
     expect prompt(tab) == :go_on
-    hold(tab, "Hold to walk")
+    hold_with_first_thumb(tab, "Hold to walk")
   } else {
     tap_with_second_thumb(tab, "March on")
   }
@@ -54,7 +56,7 @@ test "a second thumb pauses him in his stride, 2 m short of a bad idea" {
 test "a second thumb turns the sound on and off, and he doesn't slow" {
   set_time_limit(120s)
   tab = start_on_phone(390, 844)
-  hold(tab, "Hold to walk")
+  hold_with_first_thumb(tab, "Hold to walk")
   wait(2s)
   for (label, next_label) in [("Unmute", "Mute"), ("Mute", "Unmute")] {
     tap_with_second_thumb(tab, label)
@@ -133,11 +135,11 @@ test "a tap on any button over the street does just what a click does, whatever 
 
     tab = start_on_phone(width, height)
     if grip == :by_key { tab.key_down(move.name) }
-    if grip is :throughout | :lifted_mid_tap { hold(tab, move.label) }
+    if grip is :throughout | :lifted_mid_tap { hold_with_first_thumb(tab, move.label) }
     if area == "dialog" { tab.press("p") }
     tab.finger_down(button, 15.0, 15.0, finger: 2)
     if grip == :lifted_mid_tap { tab.finger_up(finger: 1) }
-    if grip == :landed_mid_tap { hold(tab, move.label) }
+    if grip == :landed_mid_tap { hold_with_first_thumb(tab, move.label) }
     tab.finger_up(finger: 2)
     expect state(tab) == expected
     tab.close()
@@ -147,7 +149,7 @@ test "a tap on any button over the street does just what a click does, whatever 
 test "a touch that slides off a button, or that the phone cancels, doesn't press it" {
   set_time_limit(120s)
   tab = start_on_phone(390, 844)
-  if each(false, true) { hold(tab, "Hold to walk") }
+  if each(false, true) { hold_with_first_thumb(tab, "Hold to walk") }
   tab.finger_down("Pause", 15.0, 15.0, finger: 2)
   if each(false, true) {
     tab.cancel_touch()
@@ -162,7 +164,7 @@ test "a touch that slides off a button, or that the phone cancels, doesn't press
 test "a thumb that shifts during a pause stays held, until it's lifted" {
   set_time_limit(120s)
   tab = start_on_phone(390, 844)
-  hold(tab, "Hold to walk")
+  hold_with_first_thumb(tab, "Hold to walk")
   wait(1s)
   tap_with_second_thumb(tab, "Pause")
   tab.finger_move("March on", 15.0, 15.0, finger: 1)

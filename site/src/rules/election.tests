@@ -1,4 +1,4 @@
-import ./samples { decide, strolled_term }
+import ./samples { strolled_term, term_with }
 
 fn summary(term: Term) -> (Int, Int, Int, Ending)? {
   election = try hold(term)
@@ -12,12 +12,7 @@ test "holding the right arrow throughout loses to a goose, but only after Pollin
 
 test "two dithers leave a book at 96, where one goose spares the statue and two don't" {
   (geese, ending) = each((1, Ending.statue), (2, Ending.reelected))
-  var term = Term(1)
-  decide(edit term, letters: "uu")
-  decide(edit term, letters: "wwwwwwwwuu", geese: geese)
-  decide(edit term)
-  decide(edit term)
-  expect summary(term) == (96, geese, 96 - geese, ending)
+  expect summary(term_with(dithers: 2, geese: geese)) == (96, geese, 96 - geese, ending)
 }
 
 test "a book at 82 is re-elected with two geese, and not with three" {

@@ -4,7 +4,7 @@ import ./day { Day }
 import ./parade { Parade }
 import ./postbag { Postbag }
 import ./proposal { Merit }
-import ./samples { hold, sample_appeal, stand, swerve_up, walk }
+import ./samples { hold_keys, sample_appeal, stand, swerve_up, walk }
 import ./units { meter }
 import ./walker { Controls }
 
@@ -17,7 +17,7 @@ pub const beat = 400ms
 pub data Attempt { parade: Parade, moves: List<Controls> = [] }
 
 fn Attempt.make(edit self, move: Controls) {
-  hold(edit @parade, move, beat)
+  hold_keys(edit @parade, move, beat)
   @moves.push(move)
 }
 
@@ -51,12 +51,13 @@ fn pass_as(merit: Merit, parade: Parade) -> Parade {
   var later = parade
   position = parade.petitions.count(it => it.heard is not none)
   while later.petitions[position].at - later.walker.distance > 2 * meter {
-    hold(edit later, walk, beat)
+    hold_keys(edit later, walk, beat)
   }
 
   match merit {
-    :good => hold(edit later, stand, beat)
-    :bad => hold(edit later, if later.walker.across < 0 { swerve_down } else { swerve_up }, beat)
+    :good => hold_keys(edit later, stand, beat)
+    :bad =>
+      hold_keys(edit later, if later.walker.across < 0 { swerve_down } else { swerve_up }, beat)
     :thorny => {}
   }
 

@@ -3,7 +3,7 @@
 import ./day { Day }
 import ./head { Answer }
 import ./postbag { Postbag }
-import ./samples { Figure, hold, petition_at, quiet_parade, stand, walk, walk_to }
+import ./samples { Figure, hold_keys, petition_at, quiet_parade, stand, walk, walk_to }
 import ./units { centimeter }
 import ./walker { Controls, Sidestep, Walker, curb, top_speed }
 
@@ -19,8 +19,8 @@ fn times(from: Duration, to: Duration) -> List<Duration> {
 fn after_sidestep(sidestep: Sidestep, is_walking: Bool, room: Int, time: Duration) -> Answer {
   across = sidestep.direction * (curb - room * centimeter)
   var figure = Figure { walker: Walker { across, speed: if is_walking { top_speed } else { 0 } } }
-  figure.hold(Controls { is_walking, sidestep }, time)
-  figure.hold(Controls { is_walking }, 500ms)
+  figure.hold_keys(Controls { is_walking, sidestep }, time)
+  figure.hold_keys(Controls { is_walking }, 500ms)
   figure.head.answer()
 }
 
@@ -59,8 +59,8 @@ test "a tap is too slight to count, and so is a step into a curb that's close by
 
 fn after_stop(time: Duration) -> Answer {
   var figure = Figure { walker: Walker { speed: top_speed } }
-  figure.hold(stand, time)
-  figure.hold(walk, 500ms)
+  figure.hold_keys(stand, time)
+  figure.hold_keys(walk, 500ms)
   figure.head.answer()
 }
 
@@ -77,9 +77,9 @@ test "setting off 2 seconds after a stop can cancel what's left of the nod" {
 // Whether the head is nodding in every tick of the second that it takes to get back to full speed.
 fn nods_throughout_setting_off(stop: Duration) -> Bool {
   var figure = Figure { walker: Walker { speed: top_speed } }
-  figure.hold(stand, stop)
+  figure.hold_keys(stand, stop)
   for _ in 0..240 {
-    figure.hold(walk, 5ms)
+    figure.hold_keys(walk, 5ms)
     if figure.head.answer() != :approved { return false }
   }
 
@@ -94,8 +94,8 @@ test "a stop of up to 1.7 seconds counts wherever the line is, and a longer one 
 
 fn after_short_walk(time: Duration) -> Answer {
   var figure = Figure {}
-  figure.hold(walk, time)
-  figure.hold(stand, 500ms)
+  figure.hold_keys(walk, time)
+  figure.hold_keys(stand, 500ms)
   figure.head.answer()
 }
 
@@ -109,9 +109,9 @@ test "a stop counts once he has walked for 0.4 seconds, and not while he's still
 test "a petition is left undecided by a sidestep that has canceled its own wobble" {
   (step, answer, shake) = each((400ms, Answer.rejected, 49), (800ms, Answer.undecided, 4))
   var parade = quiet_parade([petition_at(8)])
-  hold(edit parade, Controls { sidestep: :down }, 60s)
-  hold(edit parade, walk, 3900ms)
-  hold(edit parade, samples.swerve_up, step)
+  hold_keys(edit parade, Controls { sidestep: :down }, 60s)
+  hold_keys(edit parade, walk, 3900ms)
+  hold_keys(edit parade, samples.swerve_up, step)
   walk_to(edit parade, 8)
   petition = parade.petitions[0]
   expect petition.answer() == answer and petition.heard.map(it => it.shake.percent()) == shake

@@ -1,5 +1,5 @@
 import ./proposal { Merit }
-import ./samples { hold, petition_at, quiet_parade, sample_appeal, stand, swerve_up, walk_to }
+import ./samples { hold_keys, petition_at, quiet_parade, sample_appeal, stand, swerve_up, walk_to }
 import ./units
 
 test "the paper leads with the blunders, and otherwise keeps the order of the route" {
@@ -12,9 +12,9 @@ test "the paper leads with the blunders, and otherwise keeps the order of the ro
     petition_at(21, merit: :thorny),
   ])
   walk_to(edit parade, 6)
-  hold(edit parade, stand, 300ms)
+  hold_keys(edit parade, stand, 300ms)
   walk_to(edit parade, 18)
-  hold(edit parade, swerve_up, 300ms)
+  hold_keys(edit parade, swerve_up, 300ms)
   walk_to(edit parade, 27)
   expect print(parade) is none
 
@@ -37,7 +37,7 @@ fn paper_for(ordinary: [Merit], appeals: [Merit], nods: Int) -> Newspaper {
 
   var parade = quiet_parade(petitions)
   walk_to(edit parade, 3)
-  hold(edit parade, stand, 400ms)
+  hold_keys(edit parade, stand, 400ms)
   walk_to(edit parade, parade.length / units.meter)
   print(parade) else panic("the parade is over")
 }

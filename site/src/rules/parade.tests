@@ -1,6 +1,6 @@
 import ./day { Day }
 import ./head { Answer }
-import ./samples { hold, petition_at, quiet_parade, stand, swerve_up, walk, walk_to }
+import ./samples { hold_keys, petition_at, quiet_parade, stand, swerve_up, walk, walk_to }
 import ./units { ticks_per_second }
 
 fn answers(parade: Parade) -> List<Answer?> { parade.petitions.map(it => it.answer()) }
@@ -9,9 +9,9 @@ test "a stroll leaves a petition undecided, a stop approves one, and a swerve re
   var parade = quiet_parade([petition_at(5), petition_at(10), petition_at(20)])
   walk_to(edit parade, 8)
   expect answers(parade) == [:undecided, none, none]
-  hold(edit parade, stand, 300ms)
+  hold_keys(edit parade, stand, 300ms)
   walk_to(edit parade, 18)
-  hold(edit parade, swerve_up, 300ms)
+  hold_keys(edit parade, swerve_up, 300ms)
   walk_to(edit parade, 26)
   expect answers(parade) == [:undecided, :approved, :rejected] and not parade.is_over()
   walk_to(edit parade, 27)
@@ -21,7 +21,7 @@ test "a stroll leaves a petition undecided, a stop approves one, and a swerve re
 test "a nod that was meant for one petition carries on to the next" {
   var parade = quiet_parade([petition_at(6), petition_at(9), petition_at(20)])
   walk_to(edit parade, 5)
-  hold(edit parade, stand, 300ms)
+  hold_keys(edit parade, stand, 300ms)
   walk_to(edit parade, 20)
   expect answers(parade) == [:approved, :approved, :undecided]
 }
@@ -29,15 +29,15 @@ test "a nod that was meant for one petition carries on to the next" {
 test "stopping just past a petition is too late" {
   var parade = quiet_parade([petition_at(5)])
   walk_to(edit parade, 5)
-  hold(edit parade, stand, 1s)
+  hold_keys(edit parade, stand, 1s)
   expect parade.head.answer() == :approved and answers(parade) == [:undecided]
 }
 
 test "petitions that are out of order, or on the same spot, are each heard" {
   var parade = quiet_parade([petition_at(9), petition_at(3), petition_at(9)])
   walk_to(edit parade, 7)
-  hold(edit parade, swerve_up, 300ms)
-  hold(edit parade, walk, 2s)
+  hold_keys(edit parade, swerve_up, 300ms)
+  hold_keys(edit parade, walk, 2s)
   expect answers(parade) == [:rejected, :undecided, :rejected]
 }
 
@@ -56,7 +56,7 @@ test "walking into a goose stops the mayor dead, once, and so he nods" {
 test "dodging a goose makes him shake" {
   var parade = parade_with_goose()
   walk_to(edit parade, 3)
-  hold(edit parade, swerve_up, 400ms)
+  hold_keys(edit parade, swerve_up, 400ms)
   walk_to(edit parade, 7)
   expect answers(parade) == [:rejected] and parade.geese_startled() == 0
 }
@@ -65,17 +65,17 @@ test "dodging a goose makes him shake" {
 test "a dodge that's a little too small still bumps the goose" {
   (step, bumps) = each((275ms, 1), (315ms, 0))
   var parade = parade_with_goose()
-  hold(edit parade, swerve_up, step)
+  hold_keys(edit parade, swerve_up, step)
   walk_to(edit parade, 7)
   expect parade.geese_startled() == bumps
 }
 
 test "the band waits for the first step, and then shoves a dawdler to the town hall" {
   var parade = Parade([petition_at(7)], [Goose { at: 5 * meter, across: 0 }], 400)
-  hold(edit parade, stand, 10s)
+  hold_keys(edit parade, stand, 10s)
   expect parade.walker.distance == 0 and parade.band.shoves == 0
   parade.tick(walk)
-  hold(edit parade, stand, 20s)
+  hold_keys(edit parade, stand, 20s)
   expect parade.is_over() and parade.band.shoves == 1 and parade.walker.speed == 0
 }
 
@@ -103,17 +103,17 @@ test "being walked into makes a nod on Goose Fair and Lantern Night, when the ba
 test "half a second after being walked into, he's still nodding only on Lantern Night" {
   day = each(Day.all)
   var parade = pushed_along(day)
-  hold(edit parade, stand, 500ms)
+  hold_keys(edit parade, stand, 500ms)
   expect parade.head.answer() == if day == :lanterns { :approved } else { :undecided }
 }
 
 test "a mayor who's being pushed can still sidestep, or pull ahead and stop short" {
   var swerving = pushed_along(each(Day.all))
-  hold(edit swerving, stand, 10s)
+  hold_keys(edit swerving, stand, 10s)
   var stopping = copy swerving
-  hold(edit swerving, Controls { sidestep: each(:up, :down) }, 400ms)
-  hold(edit swerving, stand, 500ms)
-  hold(edit stopping, walk, 600ms)
-  hold(edit stopping, stand, 500ms)
+  hold_keys(edit swerving, Controls { sidestep: each(:up, :down) }, 400ms)
+  hold_keys(edit swerving, stand, 500ms)
+  hold_keys(edit stopping, walk, 600ms)
+  hold_keys(edit stopping, stand, 500ms)
   expect swerving.head.answer() == :rejected and stopping.head.answer() == :approved
 }

@@ -1,4 +1,5 @@
-// Helpers that the tests of the rules share.
+// Sample parades and terms, and ways to move them on without a page.
+import ./day { Day }
 import ./head { Answer, Head }
 import ./parade { Parade }
 import ./petition { Petition }
@@ -35,7 +36,7 @@ pub const sample_appeal = Decision {
 // It has no geese, and a band that's too slow to matter.
 pub fn quiet_parade(petitions: [Petition]) -> Parade { Parade(petitions, [], 1) }
 
-pub fn hold(edit parade: Parade, controls: Controls, time: Duration) {
+pub fn hold_keys(edit parade: Parade, controls: Controls, time: Duration) {
   for _ in 0..time.ms() * ticks_per_second / 1000 { parade.tick(controls) }
 }
 
@@ -46,7 +47,7 @@ pub fn walk_to(edit parade: Parade, meters: Int) {
 // The mayor by himself, who can be put anywhere on an empty road.
 pub data Figure { walker: Walker = Walker {}, head: Head = Head {} }
 
-pub fn Figure.hold(edit self, controls: Controls, time: Duration) {
+pub fn Figure.hold_keys(edit self, controls: Controls, time: Duration) {
   for _ in 0..time.ms() * ticks_per_second / 1000 {
     walker = @walker.after(controls)
     @head = @head.after(walker.jolt_since(@walker))
@@ -80,3 +81,17 @@ pub fn strolled_term(parades: Int) -> Term {
 
   term
 }
+
+// A finished term. Market Day's first petitions are left undecided, on appeal too, and all else is
+// wise.
+pub fn term_with(dithers: Int = 0, geese: Int = 0) -> Term {
+  var term = Term(1)
+  decide(edit term, letters: "u".repeat(dithers))
+  decide(edit term, letters: "w".repeat(8) + "u".repeat(dithers), geese: geese)
+  decide(edit term)
+  decide(edit term)
+  term
+}
+
+// `number` is its place on the route, counting from 1 as the paper does.
+pub fn plea(term: Term, day: Day, number: Int) -> Text { term.agenda[Int(day)][number - 1].plea }

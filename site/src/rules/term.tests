@@ -1,6 +1,6 @@
 import ./head { Answer }
 import ./proposal { Merit }
-import ./samples { decide, next_parade, strolled_term, walk, walk_to }
+import ./samples { decide, next_parade, plea, strolled_term, walk, walk_to }
 import ./units { meter }
 
 fn stroll(term: Term) -> Minutes {
@@ -16,9 +16,7 @@ fn appeals(term: Term) -> List<(Text, Int)> {
     .map(it => (it.proposal.plea, it.at / meter))
 }
 
-fn plea(term: Term, day: Day, number: Int) -> Text { term.agenda[Int(day)][number - 1].plea }
-
-test "holding the right arrow throughout gives the ticket's appeals and book" {
+test "holding the right arrow brings three appeals to each later parade, and fills the book" {
   var term = Term(1)
   expect appeals(term) == [] and term.enter(stroll(term)) and term.book().size == 6
   expect appeals(term)
@@ -69,7 +67,7 @@ test "any merit may stand at any of Polling Day's places" {
   expect seen.size == 8 * 3
 }
 
-// A slow model of the book, which is written from the ticket's words.
+// A slow model of the book, which is written from README.md's rules.
 data Line { day: Day, wise: Answer, answer: Answer, hearings: Int = 1 }
 
 fn expected_appeals(book: Map<Text, Line>) -> List<Text> {

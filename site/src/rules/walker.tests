@@ -4,7 +4,7 @@ import ./samples { Figure, stand, walk }
 test "setting off never counts as a nod" {
   var figure = Figure {}
   for _ in 0..120 {
-    figure.hold(walk, 25ms)
+    figure.hold_keys(walk, 25ms)
     expect figure.head.answer() == :undecided
   }
 
@@ -13,25 +13,25 @@ test "setting off never counts as a nod" {
 
 test "one stop keeps him nodding for four seconds" {
   var figure = Figure {}
-  figure.hold(walk, 3s)
-  figure.hold(stand, 4s)
+  figure.hold_keys(walk, 3s)
+  figure.hold_keys(stand, 4s)
   expect figure.head.answer() == :approved and figure.head.shake.percent() == 0
-  figure.hold(stand, 1s)
+  figure.hold_keys(stand, 1s)
   expect figure.head.answer() == :undecided
 }
 
 test "a sidestep of any length from the middle shakes the head" {
   var figure = Figure {}
-  figure.hold(Controls { sidestep: each(:up, :down) }, each(100ms, 250ms, 400ms, 550ms, 1s))
-  figure.hold(stand, 500ms)
+  figure.hold_keys(Controls { sidestep: each(:up, :down) }, each(100ms, 250ms, 400ms, 550ms, 1s))
+  figure.hold_keys(stand, 500ms)
   expect figure.head.answer() == :rejected and figure.head.nod.percent() == 0
 }
 
 test "leaning on the curb doesn't move the head" {
   var figure = Figure { walker: Walker { across: curb } }
   for _ in 0..5 {
-    figure.hold(Controls { sidestep: :down }, 400ms)
-    figure.hold(stand, 400ms)
+    figure.hold_keys(Controls { sidestep: :down }, 400ms)
+    figure.hold_keys(stand, 400ms)
   }
 
   expect figure.head == Head {}
@@ -39,10 +39,10 @@ test "leaning on the curb doesn't move the head" {
 
 fn shake_after_two_sidesteps(pause: Duration) -> Int {
   var figure = Figure {}
-  figure.hold(Controls { sidestep: :up }, 300ms)
-  figure.hold(stand, pause)
-  figure.hold(Controls { sidestep: :down }, 300ms)
-  figure.hold(stand, 200ms)
+  figure.hold_keys(Controls { sidestep: :up }, 300ms)
+  figure.hold_keys(stand, pause)
+  figure.hold_keys(Controls { sidestep: :down }, 300ms)
+  figure.hold_keys(stand, 200ms)
   figure.head.shake.percent()
 }
 
@@ -56,6 +56,6 @@ test "braking as the head tips forward widens a nod, and braking as it tips back
   momentum = each(500_000, -500_000)
   var figure = Figure { walker: Walker { speed: top_speed } }
   figure.head.nod.momentum = momentum
-  figure.hold(stand, 200ms)
+  figure.hold_keys(stand, 200ms)
   expect if momentum > 0 { figure.head.nod.percent() > 90 } else { figure.head.nod.percent() < 30 }
 }

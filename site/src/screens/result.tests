@@ -1,26 +1,16 @@
 import test_tabs { BrowserTab, css }
-import ../rules/samples { decide, strolled_term }
+import ../rules/samples { strolled_term, term_with }
 import ../rules/term { Term }
 import ../serving { continue_term, read_book, read_vote, saved_form, saved_term }
 
 with test_tabs
 
-// Market Day's first petitions are left undecided, on appeal too, and all else is wise.
-fn term_with(dithers: Int, geese: Int) -> Term {
-  var term = Term(1)
-  decide(edit term, letters: "u".repeat(dithers))
-  decide(edit term, letters: "w".repeat(8) + "u".repeat(dithers), geese: geese)
-  decide(edit term)
-  decide(edit term)
-  term
-}
-
 fn picture(tab: BrowserTab) -> Text { tab.attribute(css(".scene"), "aria-label") else "" }
 
 test "the result shows the sum, and the ending's own picture" {
   (term, sum, headline, subject) = each(
-    (term_with(2, 1), "96% −1 95%", "He gets a statue!", "A bronze mayor"),
-    (term_with(2, 2), "96% −2 94%", "Re-elected!", "The mayor in a rosette"),
+    (term_with(dithers: 2, geese: 1), "96% −1 95%", "He gets a statue!", "A bronze mayor"),
+    (term_with(dithers: 2, geese: 2), "96% −2 94%", "Re-elected!", "The mayor in a rosette"),
     (strolled_term(4), "54% −5 49%", "A goose wins", "A goose in"),
   )
   tab = continue_term(term)
@@ -47,7 +37,7 @@ test "going on from a result spares a term that another tab has begun" {
 
 test "the result fits a small screen" {
   set_time_limit(120s)
-  tab = continue_term(term_with(0, 0))
+  tab = continue_term(term_with())
   for (width, height) in [(320, 568), (480, 320)] {
     tab.resize(width, height)
     expect tab.bounding_boxes(css("h1, button")).all(it => {
