@@ -1,5 +1,6 @@
 import test_tabs { css, open_tab, wait }
-import ./playing { choose, start }
+import ./helpers/opening { choose, start }
+import ./helpers/reading { centimeters_walked }
 
 with test_tabs
 
@@ -20,10 +21,10 @@ test "the street slides by while the right arrow is held, and stops when it's le
   wait(2s)
   tab.key_up("right")
   wait(500ms)
-  stopped_at = tab.attribute(css(".road"), "transform")
-  expect stopped_at != "translate(190.0 0)"
+  stopped_at = centimeters_walked(tab)
+  expect stopped_at > 0.0
   wait(1s)
-  expect tab.attribute(css(".road"), "transform") == stopped_at
+  expect centimeters_walked(tab) == stopped_at
 }
 
 test "a placard is stamped as the mayor passes it" {
@@ -81,10 +82,10 @@ test "a pause freezes the parade, and keeps the keys that are held" {
   tab.key_down("up")
   wait(2s)
   tab.press(each("p", "escape"))
-  before = (tab.attribute(css(".road"), "transform"), tab.attribute(css(".nose"), "transform"))
+  before = (centimeters_walked(tab), tab.attribute(css(".nose"), "transform"))
   wait(20s)
   tab.click("March on")
-  after = (tab.attribute(css(".road"), "transform"), tab.attribute(css(".nose"), "transform"))
+  after = (centimeters_walked(tab), tab.attribute(css(".nose"), "transform"))
   expect after == before and tab.count(css(".held")) == 2
 }
 

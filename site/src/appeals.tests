@@ -1,9 +1,10 @@
 // What a term's papers say about the appeals, and what the book says about how it's going.
 import test_tabs { BrowserTab, css }
-import ./playing { Trick, choose, play }
+import ./helpers/opening { choose, continue_term, new_term }
+import ./helpers/playing { Trick, play, walk_to_paper }
+import ./helpers/reading { read_book, read_vote, story_numbers }
 import ./rules/samples { decide, strolled_term }
 import ./rules/term { Term }
-import ./serving { continue_term, new_term, read_book, read_vote, story_numbers, walk_to_paper }
 
 with test_tabs
 

@@ -1,12 +1,13 @@
 import test_tabs { css, open_blank_tab, wait }
-import ./playing
+import ./helpers/opening
+import ./helpers/reading { centimeters_walked, is_at_town_hall }
 
 with test_tabs
 
 // He covers 9.5 meters in 6 seconds, and the second petition is at 19.
 test "he walks at the same pace on a slow screen and a fast one" {
   set_time_limit(120s)
-  tab = playing.start("Market Day")
+  tab = opening.start("Market Day")
   tab.set_frame_rate(each(10, 50, 144))
   tab.key_down("right")
   wait(6s)
@@ -15,7 +16,7 @@ test "he walks at the same pace on a slow screen and a fast one" {
 
 // Twenty frames are then worth 2 seconds, or 2.6 of the 8 meters to the first petition.
 test "a frame that stalls moves him on by only a tenth of a second" {
-  tab = playing.start("Market Day")
+  tab = opening.start("Market Day")
   tab.set_frame_rate(1)
   tab.key_down("right")
   wait(20s)
@@ -24,15 +25,15 @@ test "a frame that stalls moves him on by only a tenth of a second" {
 
 test "the keys neither walk nor steer him during the bow" {
   set_time_limit(120s)
-  tab = playing.start("Market Day")
+  tab = opening.start("Market Day")
   tab.set_frame_rate(10)
   tab.key_down("right")
   wait(34s)
-  expect tab.count(css(".confetti")) == 1
-  stopped_at = tab.attribute(css(".road"), "transform")
+  expect is_at_town_hall(tab)
+  stopped_at = centimeters_walked(tab)
   tab.key_down("up")
   wait(1s)
-  expect tab.attribute(css(".road"), "transform") == stopped_at
+  expect centimeters_walked(tab) == stopped_at
   expect tab.attribute(css(".mayor"), "transform") == "translate(190 604)"
   expect tab.texts(css(".gauges .tag")) == ["nodding"]
 }
@@ -43,5 +44,5 @@ test "there's no rehearsal for someone who wants less motion" {
   tab.set_reduced_motion(true)
   tab.visit("/")
   wait(2s)
-  expect tab.attribute(css(".road"), "transform") == "translate(190.0 0)"
+  expect centimeters_walked(tab) == 0.0
 }

@@ -1,12 +1,10 @@
 // Leaving a term, and coming back to it.
 import test_tabs { becomes_true, css, open_tab, wait }
-import ./playing { choose }
-import ./rules/samples { strolled_term }
+import ./helpers/opening { choose, continue_term, new_term, open_poster, saved_form }
+import ./helpers/playing { walk_to_paper, walk_to_town_hall }
+import ./helpers/reading { is_at_town_hall, pleas, saved_term }
+import ./rules/samples { plea, strolled_term }
 import ./rules/term { Term }
-import ./serving {
-  continue_term, new_term, open_with, pleas, saved_form, saved_term, walk_to_paper,
-  walk_to_town_hall,
-}
 
 with test_tabs
 
@@ -15,7 +13,7 @@ test "a parade counts from the town hall on, and until then comes again as it wa
   tab = new_term()
   walk_to_town_hall(tab)
   tab.press("r")
-  expect tab.count(css(".confetti")) == 1 and tab.count(css(".stamp")) == 6
+  expect is_at_town_hall(tab) and tab.count(css(".stamp")) == 6
   tab.reload()
   after_market = saved_term(tab) else panic("it wasn't saved")
   expect after_market.book().size == 6
@@ -66,7 +64,8 @@ test "a pause during the bow can't start over or count twice, and leaving skips 
 
 test "a term goes on in memory if it can't be saved" {
   set_time_limit(120s)
-  tab = open_with(none)
+  tab = open_poster()
+  tab.set_frame_rate(10)
   tab.set_storage_full(true)
   tab.click("Serve a term")
   walk_to_paper(tab)
@@ -74,12 +73,13 @@ test "a term goes on in memory if it can't be saved" {
   expect pleas(tab).size == 11 and saved_term(tab) is none
 }
 
+const lanterns_at_81 = `{"best_approval":{"lanterns":81}}`
+
 test "a damaged term counts as none, and costs no best rating" {
   whole = saved_form(strolled_term(2))
-  plea = strolled_term(0).agenda[0][0].plea
-  tab = open_with(each(whole.first_bytes(whole.size / 2), whole.replace(plea, "Abolish Mondays")))
-  tab.store(:local, "records", `{"best_approval":{"lanterns":81}}`)
-  tab.reload()
+  first_plea = plea(strolled_term(0), :market, 1)
+  damaged = each(whole.first_bytes(whole.size / 2), whole.replace(first_plea, "Abolish Mondays"))
+  tab = open_poster(term: damaged, records: lanterns_at_81)
   expect tab.texts(css(".office button")) == ["Serve a term"]
   expect tab.texts(css(".best")) == ["Play", "Play", "★★☆ 81%"]
   tab.click("Serve a term")
@@ -87,8 +87,7 @@ test "a damaged term counts as none, and costs no best rating" {
 }
 
 test "resigning asks first, and forgets the term but no best rating" {
-  tab = open_with(saved_form(strolled_term(2)))
-  tab.store(:local, "records", `{"best_approval":{"lanterns":81}}`)
+  tab = open_poster(term: saved_form(strolled_term(2)), records: lanterns_at_81)
   tab.click("Resign")
   if each(true, false) { tab.click("Stay in office") } else { tab.press("escape") }
   expect tab.is_visible("Continue the term") and saved_term(tab) == strolled_term(2)
@@ -136,7 +135,7 @@ test "a parade is left once another tab has resigned" {
 }
 
 test "a resignation spares a term that another tab has begun meanwhile" {
-  tab = open_with(saved_form(strolled_term(1)))
+  tab = open_poster(term: saved_form(strolled_term(1)))
   tab.click("Resign")
   tab.store(:local, "term", saved_form(Term(2)))
   tab.click("Yes, resign")
@@ -144,7 +143,7 @@ test "a resignation spares a term that another tab has begun meanwhile" {
 }
 
 test "beginning a term doesn't replace one that another tab has just begun" {
-  tab = open_with(none)
+  tab = open_poster()
   tab.store(:local, "term", saved_form(strolled_term(1)), is_heard: false)
   tab.click("Serve a term")
   expect tab.texts(css("h1")) == ["Goose Fair"] and saved_term(tab) == strolled_term(1)

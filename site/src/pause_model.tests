@@ -1,6 +1,7 @@
 // Compares the page with a slow model of pausing, which is written from README.md's rules.
 import test_tabs { BrowserTab, css, wait }
-import ./playing { Prompt, prompt, start }
+import ./helpers/opening { start }
+import ./helpers/reading { Prompt, centimeters_walked, prompt }
 
 with test_tabs
 
@@ -49,13 +50,11 @@ fn Model.take_step(edit self, tab: BrowserTab, step: Step) {
   if @mode == :waiting and @held.size > 0 { @mode = :marching }
 }
 
-// The road slides left as he walks, from 190.
-data Street { road_x: F64, poses: List<Text?>, stamps: List<Text> }
+data Street { walked: F64, poses: List<Text?>, stamps: List<Text> }
 
 fn street(tab: BrowserTab) -> Street {
-  road = tab.attribute(css(".road"), "transform") else panic("the road has no transform")
   Street {
-    road_x: road.replace("translate(", "").cut(' ').0.to_float() else panic("that isn't a number"),
+    walked: centimeters_walked(tab),
     poses: [".mayor", ".neck", ".nose", ".band"].map(it => tab.attribute(css(it), "transform")),
     stamps: tab.texts(css(".stamp")),
   }
@@ -77,10 +76,10 @@ test "the street stands still from a pause until a move is held, and never goes 
     // Five seconds takes him past a petition.
     wait(if step == :linger { 5s } else { 300ms })
     later = street(tab)
-    expect later.road_x <= now.road_x and now.stamps.size <= later.stamps.size
+    expect later.walked >= now.walked and now.stamps.size <= later.stamps.size
     expect later.stamps[..now.stamps.size] == now.stamps
 
-    is_on_line = later.road_x == 190.0
+    is_on_line = later.walked == 0.0
     if model.mode != :marching {
       expect later == now
     } else if not is_on_line {

@@ -1,5 +1,7 @@
 import test_tabs { BrowserTab, css, wait }
-import ./playing { choose, prompt, start }
+import ./helpers/opening { choose, start }
+import ./helpers/playing { wait_for_town_hall }
+import ./helpers/reading { centimeters_walked, prompt }
 import ./rules/walker { Sidestep }
 
 with test_tabs
@@ -147,8 +149,7 @@ test "a parade that's waiting can be muted, paused and started over" {
   expect tab.is_visible("March on")
   tab.press("p")
   tab.press("r")
-  expect tab.attribute(css(".road"), "transform") == "translate(190.0 0)"
-    and prompt(tab) == :set_off
+  expect centimeters_walked(tab) == 0.0 and prompt(tab) == :set_off
 }
 
 test "each button ends the wait, even if it's let go within the frame" {
@@ -173,8 +174,7 @@ test "the paper comes out by itself after a pause during the bow" {
   tab = start("Market Day")
   tab.set_frame_rate(10)
   tab.key_down("right")
-  while tab.count(css(".confetti")) == 0 { wait(100ms) }
-
+  wait_for_town_hall(tab, within: 100ms)
   tab.key_up("right")
   pause_and_resume(tab)
   expect prompt(tab) is none

@@ -1,9 +1,9 @@
 import test_tabs { BoundingBox, BrowserTab, css, open_tab, wait }
-import ./playing { start }
+import ./helpers/opening { continue_term, open_poster, saved_form, start }
+import ./helpers/reading { pleas }
 import ./rules/proposal { Merit, Proposal }
 import ./rules/proposals
 import ./rules/samples { strolled_term }
-import ./serving { continue_term, open_with, saved_form }
 
 with test_tabs
 
@@ -95,7 +95,7 @@ fn misfits(tab: BrowserTab, width: Int, height: Int) -> List<Text> {
 
 test "the poster's offers fit each window, with a term under way or without" {
   set_time_limit(120s)
-  tab = open_with(each(none, some(saved_form(strolled_term(2)))))
+  tab = open_poster(term: each(none, some(saved_form(strolled_term(2)))))
   for (width, height) in windows {
     tab.resize(width, height)
     poster = tab.bounding_box(css(".poster"))
@@ -176,10 +176,7 @@ test "the controls, the gauges and the clerk's note fit each window, with the lo
   tab.resize(320, 400)  // A small street is quicker to draw.
   tab.set_frame_rate(10)
 
-  // A placard's text has no spaces where its lines break.
-  while not tab.texts(css(".placard")).any(it => it.replace(" ", "") == plea.replace(" ", "")) {
-    tab.press("r")
-  }
+  while not pleas(tab).has(plea) { tab.press("r") }
 
   tab.key_down("right")
   while tab.texts(css(".plea")) != [plea] { wait(1s) }

@@ -1,7 +1,9 @@
-import test_tabs { css, open_blank_tab, open_tab, wait }
-import ./playing {
-  Trick, choose, faultless_market_day, pass_petitions, patchy_market_day, play, start,
+import test_tabs { css, open_tab, wait }
+import ./helpers/opening { choose, open_poster, start }
+import ./helpers/playing {
+  Trick, faultless_market_day, pass_petitions, patchy_market_day, play, wait_for_town_hall,
 }
+import ./helpers/reading { is_at_town_hall }
 
 with test_tabs
 
@@ -29,7 +31,9 @@ test "the paper comes out even if the rating can't be saved" {
 }
 
 test "the sound stays off after a reload" {
-  tab = start("Market Day")
+  tab = open_tab("/")
+  choose(tab, "Market Day")
+  tab.click("Mute")
   tab.reload()
   choose(tab, "Market Day")
   expect tab.is_visible("Unmute")
@@ -52,8 +56,7 @@ test "starting over during the bow doesn't lose the rating that was just earned"
   set_time_limit(120s)
   tab = start("Market Day")
   pass_petitions(tab, faultless_market_day)
-  while tab.count(css(".confetti")) == 0 { wait(100ms) }
-
+  wait_for_town_hall(tab, within: 100ms)
   tab.press("r")
   tab.reload()
   expect tab.texts(css(".best")) == ["★★★ 100%", "Play", "Play"]
@@ -70,8 +73,8 @@ test "a parade is rated once he reaches the town hall, and not before, however i
   tab.set_frame_rate(10)
   tab.key_down("right")
   wait(33s)
-  expect tab.count(css(".stamp")) == 6 and tab.count(css(".confetti")) == 0
-  while has_arrived and tab.count(css(".confetti")) == 0 { wait(100ms) }
+  expect tab.count(css(".stamp")) == 6 and not is_at_town_hall(tab)
+  if has_arrived { wait_for_town_hall(tab, within: 100ms) }
 
   match exit {
     :restart => {
@@ -109,20 +112,15 @@ test "ratings that were saved earlier are read back, and damaged ones are passed
     ),
     (`{"best_approval":{"lanterns":8`, ["Play", "Play", "Play"]),
   )
-  tab = open_blank_tab()
-  tab.store(:local, "records", text)
-  tab.visit("/")
+  tab = open_poster(records: text)
   expect tab.texts(css(".best")).join(", ") == best.join(", ")
 }
 
 test "a saved rating of 999 or -5 counts as none, and the next parade's replaces it" {
   set_time_limit(120s)
-  tab = open_blank_tab()
-  tab.store(:local, "records", `{"best_approval":{"market":999,"goose_fair":-5,"lanterns":81}}`)
-  tab.visit("/")
+  tab = open_poster(records: `{"best_approval":{"market":999,"goose_fair":-5,"lanterns":81}}`)
   expect tab.texts(css(".best")) == ["Play", "Play", "★★☆ 81%"]
   choose(tab, "Market Day")
-  tab.click("Mute")
   play(tab, List.filled(6, Trick.stroll))
   tab.click("All parades")
   expect tab.texts(css(".best")) == ["☆☆☆ 40%", "Play", "★★☆ 81%"]
@@ -132,8 +130,6 @@ test "a saved rating of 999 or -5 counts as none, and the next parade's replaces
 
 test "a saved rating that isn't even an Int doesn't take the other days' with it" {
   damaged = each("99999999999999999999", "1e3", "100.5", "-0.5", "null", `"81"`, "[]")
-  tab = open_blank_tab()
-  tab.store(:local, "records", `{"best_approval":{"market":` + damaged + `,"lanterns":81}}`)
-  tab.visit("/")
+  tab = open_poster(records: `{"best_approval":{"market":` + damaged + `,"lanterns":81}}`)
   expect tab.texts(css(".best")) == ["Play", "Play", "★★☆ 81%"]
 }

@@ -1,5 +1,5 @@
 import test_tabs { css, role, wait }
-import ./playing { choose, start }
+import ./helpers/opening { choose, start }
 
 with test_tabs
 

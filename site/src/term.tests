@@ -1,13 +1,14 @@
 // A term as the page shows it.
 import random
 import test_tabs { BrowserTab, css, wait }
-import ./playing { Trick, play }
+import ./helpers/opening { continue_term, new_term, saved_form }
+import ./helpers/playing { Trick, play, walk_to_paper }
+import ./helpers/reading { Statute, laws, pleas, read_book, saved_term }
 import ./rules/day { Day }
 import ./rules/flawless { Attempt }
 import ./rules/samples { next_parade, plea, strolled_term }
 import ./rules/term { Term }
 import ./rules/walker { Controls }
-import ./serving { continue_term, laws, new_term, pleas, read_book, saved_term, walk_to_paper }
 import ./wording
 
 with test_tabs
@@ -37,7 +38,7 @@ test "an appeal's line keeps the book's answer from before the parade, whatever 
   tab = continue_term(strolled_term(2))
   walk_to_paper(tab)
   for elsewhere in [strolled_term(3), strolled_term(4), Term(2)] {
-    tab.store(:local, "term", serving.saved_form(elsewhere))
+    tab.store(:local, "term", saved_form(elsewhere))
     expect tab.texts(css(".appeal-result")).sorted() == [
       "Overturned: it was Approved on Goose Fair",
       "Overturned: it was Approved on Goose Fair",
@@ -155,12 +156,8 @@ test "a bad idea that's approved on appeal stays law, and is never appealed agai
   bad_idea = plea(term, :market, 2)
   tab = continue_term(term)
   play_appeals(tab, [:stroll, :stop, :stroll])
-  expect read_book(tab)[1] == serving.Statute {
-    plea: bad_idea,
-    day: "Market Day",
-    answer: "Approved",
-    mark: "✗ A blunder",
-  }
+  expect read_book(tab)[1]
+    == Statute { plea: bad_idea, day: "Market Day", answer: "Approved", mark: "✗ A blunder" }
 
   tab.click("Next: Lantern Night")
   expect laws(tab).has(bad_idea) and not pleas(tab).has(bad_idea)

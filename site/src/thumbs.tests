@@ -1,17 +1,14 @@
 // The first thumb holds a move, and the second taps.
-import test_tabs { BrowserTab, css, open_blank_tab, wait }
-import ./playing { choose, prompt }
+import test_tabs { BrowserTab, css, wait }
+import ./helpers/opening { start }
+import ./helpers/reading { prompt }
 
 with test_tabs
 
 fn start_on_phone(width: Int, height: Int) -> BrowserTab {
-  tab = open_blank_tab()
-  tab.add_touch_screen()
-  tab.store(:local, "muted", "true")
-  tab.visit("/")
+  tab = start("Market Day", has_touch_screen: true)
   tab.resize(width, height)
   tab.set_frame_rate(10)
-  choose(tab, "Market Day")
   tab
 }
 

@@ -1,9 +1,11 @@
 import test_tabs { css }
+import ../helpers/opening { continue_term }
+import ../helpers/playing { walk_to_town_hall }
+import ../helpers/reading { laws }
 import ../rules/day { Day }
 import ../rules/postbag { Postbag }
-import ../rules/samples { decide, sample_appeal, strolled_term }
+import ../rules/samples { decide, plea, sample_appeal, strolled_term }
 import ../rules/term { Term }
-import ../serving { continue_term, laws, walk_to_town_hall }
 
 test "every caption fits on its board" {
   for law in Law.all {
@@ -30,7 +32,7 @@ test "a street keeps the laws that stood as its parade started" with test_tabs {
   set_time_limit(120s)
   term = strolled_term(2)
   tab = continue_term(term)
-  standing = [0, 1, 6, 7].map(place => term.agenda[Int(Day.goose_fair)][place].plea)
+  standing = [1, 2, 7, 8].map(number => plea(term, :goose_fair, number))
   expect laws(tab) == standing
   walk_to_town_hall(tab)
   expect laws(tab) == standing

@@ -1,5 +1,5 @@
 import test_tabs { css, wait }
-import ../playing { start }
+import ../helpers/opening { start }
 import ../rules/proposals
 
 test "every plea fits on a placard" {

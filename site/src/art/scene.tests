@@ -1,5 +1,5 @@
 import test_tabs { css, wait }
-import ../playing { start }
+import ../helpers/opening { start }
 
 with test_tabs
 

@@ -1,12 +1,13 @@
 import test_tabs { css }
+import ../helpers/opening { open_poster, saved_form }
+import ../helpers/reading { Statute, read_book }
 import ../rules/samples { decide, strolled_term }
-import ../serving { open_with, read_book, saved_form }
 
 with test_tabs
 
 test "the book lists each proposal once, with its first day and its latest answer" {
   term = strolled_term(4)
-  book = read_book(open_with(saved_form(term)))
+  book = read_book(open_poster(term: saved_form(term)))
   expect book.map(it => it.plea) == term.agenda.flat_map(day => day.map(it => it.plea))
 
   days: List<(Text, Int)> = [
@@ -22,7 +23,7 @@ test "the book lists each proposal once, with its first day and its latest answe
 test "each entry is marked by its latest answer, whichever answer that is" {
   var term = strolled_term(0)
   decide(edit term, letters: "aarruu")
-  expect read_book(open_with(saved_form(term))).map(it => "{it.answer} {it.mark}") == [
+  expect read_book(open_poster(term: saved_form(term))).map(it => "{it.answer} {it.mark}") == [
     "Approved ✓ Wise",
     "Approved ✗ A blunder",
     "Rejected ✗ A blunder",
@@ -33,13 +34,13 @@ test "each entry is marked by its latest answer, whichever answer that is" {
 
   // Nos. 2, 3 and 5 are appealed, and Goose Fair's No. 4 is a trap.
   decide(edit term, letters: "wwwuwwww" + "rua")
-  book = read_book(open_with(saved_form(term)))
+  book = read_book(open_poster(term: saved_form(term)))
   expect [1, 2, 4, 9].map(row => "{book[row].answer} {book[row].mark}")
     == ["Rejected ✓ Wise", "Undecided ? Dithering", "Approved ✗ A blunder", "Undecided ✓ Wise"]
 }
 
 test "the book shows his vote so far, and what it takes to win" {
-  tab = open_with(saved_form(strolled_term(2)))
+  tab = open_poster(term: saved_form(strolled_term(2)))
   tab.click("Statute book")
   expect tab.texts(css(".book .sum dt"))
     == ["Approval in the statute book", "Less 3 geese startled", "His vote so far"]
@@ -48,7 +49,7 @@ test "the book shows his vote so far, and what it takes to win" {
 }
 
 test "an empty book says why and shows no vote, and Escape closes it" {
-  tab = open_with(saved_form(strolled_term(0)))
+  tab = open_poster(term: saved_form(strolled_term(0)))
   tab.click("Statute book")
   expect tab.is_visible("Nothing is entered until he first reaches the town hall.")
   expect not tab.has_text(css(".book"), "%")
@@ -58,7 +59,7 @@ test "an empty book says why and shows no vote, and Escape closes it" {
 
 test "a full book fits a small screen" {
   set_time_limit(120s)
-  tab = open_with(saved_form(strolled_term(4)))
+  tab = open_poster(term: saved_form(strolled_term(4)))
   tab.click("Statute book")
   for (width, height) in [(320, 568), (320, 480), (480, 320)] {
     tab.resize(width, height)

@@ -1,5 +1,6 @@
-import test_tabs { BrowserTab, css, open_tab, wait }
-import ../playing { start }
+import test_tabs { BrowserTab, css, wait }
+import ../helpers/opening { start }
+import ../helpers/reading { pleas }
 
 with test_tabs
 
@@ -28,14 +29,14 @@ test "the gauges follow a stop as it dies away" {
 
 test "the clerk's note is about the next placard" {
   tab = start("Market Day")
-  placards = tab.texts(css(".placard")).map(text => text.replace(" ", ""))
-  expect tab.texts(css(".plea"))[0].replace(" ", "") == placards[0]
+  asked = pleas(tab)
+  expect tab.texts(css(".plea")) == [asked[0]]
   expect tab.texts(css(".distance")) == ["8 m"] and tab.texts(css(".advice .tag")) == ["Nod"]
 
   // He covers 9.5 meters in this time, and the second petition is at 19.
   tab.key_down("right")
   wait(6s)
-  expect tab.texts(css(".plea"))[0].replace(" ", "") == placards[1]
+  expect tab.texts(css(".plea")) == [asked[1]]
   expect tab.texts(css(".distance")) == ["10 m"] and tab.texts(css(".advice .tag")) == ["Shake"]
 }
 

@@ -1,22 +1,17 @@
 import test_tabs { css, wait }
-import ../playing { faultless_market_day, pass_petitions, patchy_market_day, play, start }
-import ../rules/proposal { Proposal }
-import ../rules/proposals
+import ../helpers/opening { continue_term, start }
+import ../helpers/playing {
+  faultless_market_day, pass_petitions, patchy_market_day, play, walk_to_paper,
+}
+import ../helpers/reading { is_at_town_hall, placards }
 import ../rules/samples { strolled_term }
-import ../serving { continue_term, walk_to_paper }
 
 with test_tabs
-
-// A placard's text has no spaces where its lines break.
-fn proposal_on(placard: Str) -> Proposal {
-  proposals.all.first_where(it => it.plea.replace(" ", "") == placard.replace(" ", ""))
-    else panic("no proposal has that plea")
-}
 
 test "the paper prints each placard once, with the answer that was stamped on it" {
   set_time_limit(120s)
   tab = start("Market Day")
-  asked = tab.texts(css(".placard")).map(text => proposal_on(text))
+  asked = placards(tab)
   pass_petitions(tab, patchy_market_day)
   expect tab.texts(css(".stamp"))
     == ["Approved", "Undecided", "Rejected", "Rejected", "Approved", "Approved"]
@@ -94,10 +89,10 @@ test "starting over during the bow cancels the paper" {
   tab.set_frame_rate(10)
   tab.key_down("right")
   wait(34s)
-  expect tab.count(css(".confetti")) == 1
+  expect is_at_town_hall(tab)
   tab.press("r")
   wait(4s)
-  expect tab.count(css(".confetti")) == 0 and tab.texts(css("h1")) == ["Market Day"]
+  expect not is_at_town_hall(tab) and tab.texts(css("h1")) == ["Market Day"]
 }
 
 test "a paper's four buttons take two rows at most, with their labels whole" {

@@ -1,7 +1,8 @@
 import test_tabs { BrowserTab, css }
+import ../helpers/opening { continue_term, saved_form }
+import ../helpers/reading { read_book, read_vote, saved_term }
 import ../rules/samples { strolled_term, term_with }
 import ../rules/term { Term }
-import ../serving { continue_term, read_book, read_vote, saved_form, saved_term }
 
 with test_tabs
 

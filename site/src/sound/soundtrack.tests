@@ -1,5 +1,5 @@
 import test_tabs { css, open_tab, wait }
-import ../playing { choose }
+import ../helpers/opening { choose }
 
 // A test can't listen, but it fails if the browser refuses a note.
 test "the parade goes on through the march, a honk and a cheer" with test_tabs {

@@ -1,30 +1,6 @@
-// Helpers that the page tests share.
-import test_tabs { BrowserTab, css, open_tab, wait }
-
-pub fn choose(tab: BrowserTab, day: Str) { tab.click(css(".ticket strong", text: day)) }
-
-// The sound is turned off, since it would move the test to Chromium, which is much slower.
-pub fn start(day: Str) -> BrowserTab {
-  tab = open_tab("/")
-  choose(tab, day)
-  tab.click("Mute")
-  tab
-}
-
-pub type Prompt = set_off | go_on
-
-pub fn prompt(tab: BrowserTab) -> Prompt? {
-  match tab.texts(css(".prompt")) {
-    [] => none
-    [text] if text.starts_with("Hold → to set off") => :set_off
-    [text] if text.starts_with("Hold → to go on") and text.contains("button") => :go_on
-    else => panic("the prompts are wrong")
-  }
-}
-
-fn meters_to_go(tab: BrowserTab) -> Int? {
-  (try tab.texts(css(".distance")).first()).replace(" m", "").to_int()
-}
+// Plays the page as a player would.
+import test_tabs { BrowserTab, css, wait }
+import ./reading { is_at_town_hall, meters_to_go }
 
 // What a player does just before a petition.
 pub type Trick = stroll | stop | up | down
@@ -68,3 +44,19 @@ pub const faultless_market_day: [Trick] = [:stop, :up, :stop, :down, :up, :stop]
 
 // Market Day's petitions are good, bad, good, bad, bad and good.
 pub const patchy_market_day: [Trick] = [:stop, :stroll, :up, :down, :stop, :stop]
+
+// It returns at most `within` after he arrives. Looking more often makes a test slower.
+pub fn wait_for_town_hall(tab: BrowserTab, within: Duration = 1s) {
+  while not is_at_town_hall(tab) { wait(within) }
+}
+
+pub fn walk_to_town_hall(tab: BrowserTab) {
+  tab.key_down("right")
+  wait_for_town_hall(tab)
+  tab.key_up("right")
+}
+
+pub fn walk_to_paper(tab: BrowserTab) {
+  walk_to_town_hall(tab)
+  wait(3s)
+}
