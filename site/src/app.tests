@@ -76,26 +76,6 @@ test "Enter starts the first parade, and the rehearsal leaves no wobble in it" {
   expect tab.attribute(css(".neck"), "transform") == "rotate(0.0)"
 }
 
-test "a pause freezes the parade, and keeps the keys that are held" {
-  tab = start("Market Day")
-  tab.key_down("right")
-  tab.key_down("up")
-  wait(2s)
-  tab.press(each("p", "escape"))
-  before = (centimeters_walked(tab), tab.attribute(css(".nose"), "transform"))
-  wait(20s)
-  tab.click("March on")
-  after = (centimeters_walked(tab), tab.attribute(css(".nose"), "transform"))
-  expect after == before and tab.count(css(".held")) == 2
-}
-
-test "leaving the tab pauses the parade" {
-  tab = start("Market Day")
-  tab.hide()
-  tab.show()
-  expect tab.is_visible("March on")
-}
-
 test "starting over wipes the decisions, and so does changing to another day" {
   tab = start("Market Day")
   tab.key_down("right")
@@ -109,17 +89,6 @@ test "starting over wipes the decisions, and so does changing to another day" {
   tab.click("All parades")
   choose(tab, "Lantern Night")
   expect tab.count(css(".progress li")) == 11 and tab.count(css(".stamp")) == 0
-}
-
-test "the key that pauses the parade also resumes it" {
-  tab = start("Market Day")
-  pause_key = each("p", "escape")
-  tab.press(pause_key)
-  expect tab.is_visible("March on")
-  tab.press(pause_key)
-  expect not tab.is_visible("March on")
-  tab.key_down("right")
-  expect tab.texts(css(".held")) == ["Hold to walk"]
 }
 
 test "random clicks and reloads never break the page" {

@@ -29,13 +29,6 @@ test "a shortcut of the browser's isn't a move" {
   expect tab.count(css(".held")) == 1 and tab.count(css(".held.up")) == 1
 }
 
-test "holding M down doesn't flicker the sound" {
-  tab = start("Market Day")
-  tab.key_down("m")
-  tab.key_repeat("m")
-  expect tab.is_visible("Mute")
-}
-
 test "what's held when the paper comes out isn't carried into the next parade" {
   set_time_limit(120s)
   tab = start("Market Day")

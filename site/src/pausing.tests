@@ -1,10 +1,74 @@
+// Pausing, and the wait that follows it. The last two tests compare the page with a slow model.
 import test_tabs { BrowserTab, css, wait }
 import ./helpers/opening { choose, start }
-import ./helpers/playing { wait_for_town_hall }
-import ./helpers/reading { centimeters_walked, prompt }
+import ./helpers/playing { leave_window, wait_for_town_hall }
+import ./helpers/reading { Prompt, centimeters_walked, prompt }
 import ./rules/walker { Sidestep }
 
 with test_tabs
+
+fn pause_and_resume(tab: BrowserTab) {
+  tab.press("p")
+  tab.press("p")
+}
+
+fn hold_button(tab: BrowserTab, label: Str) {
+  tab.hover(label)
+  tab.pointer_down()
+}
+
+test "the key that pauses the parade also resumes it" {
+  tab = start("Market Day")
+  pause_key = each("p", "escape")
+  tab.press(pause_key)
+  expect tab.is_visible("March on")
+  tab.press(pause_key)
+  expect not tab.is_visible("March on")
+  tab.key_down("right")
+  expect tab.texts(css(".held")) == ["Hold to walk"]
+}
+
+test "holding Escape down doesn't undo the pause that it began" {
+  tab = start("Market Day")
+  tab.key_down("escape")
+  tab.key_repeat("escape")
+  expect tab.is_visible("March on")
+}
+
+test "the browser's shortcut for printing doesn't end a pause" {
+  tab = start("Market Day")
+  tab.press("p")
+  tab.press("ctrl+p")
+  expect tab.is_visible("March on")
+}
+
+test "leaving the tab pauses the parade" {
+  tab = start("Market Day")
+  leave_window(tab)
+  expect tab.is_visible("March on")
+}
+
+test "M mutes and R starts over during a pause" {
+  tab = start("Market Day")
+  plea = tab.texts(css(".plea"))
+  tab.press("p")
+  tab.press("m")
+  tab.press("r")
+  expect tab.texts(css(".plea")) != plea and tab.is_visible("Mute")
+}
+
+test "a pause freezes the parade, and keeps the keys that are held" {
+  tab = start("Market Day")
+  tab.key_down("right")
+  tab.key_down("up")
+  wait(2s)
+  tab.press(each("p", "escape"))
+  before = (centimeters_walked(tab), tab.attribute(css(".nose"), "transform"))
+  wait(20s)
+  tab.click("March on")
+  after = (centimeters_walked(tab), tab.attribute(css(".nose"), "transform"))
+  expect after == before and tab.count(css(".held")) == 2
+}
 
 test "a pause with the right arrow held doesn't make him approve the next petition" {
   tab = start("Market Day")
@@ -21,48 +85,6 @@ test "a pause with the right arrow held doesn't make him approve the next petiti
   expect tab.texts(css(".stamp")) == ["Undecided"]
 }
 
-table Key | button: Str {
-  right   | "walk"
-  up      | "up"
-  down    | "down"
-}
-
-type Step = toggle(Key) | press_p | press_escape | click | restart | leave_window
-type Steps = List<Step> where it.size <= 12
-
-test "a move is held for just as long as its key, unless the window is left" (steps: Steps) {
-  set_time_limit(120s)
-  tab = start("Market Day")
-  var down = Set<Key>(), forgotten = Set<Key>()
-  for step in steps {
-    match step {
-      :toggle(key) if down.has(key) => {
-        tab.key_up(key.name)
-        _ = down.swap_remove(key)
-        _ = forgotten.swap_remove(key)
-      }
-      :toggle(key) => {
-        tab.key_down(key.name)
-        down.add(key)
-      }
-      :press_p => tab.press("p")
-      :press_escape => tab.press("escape")
-      :click => tab.click(if tab.is_visible("March on") { "March on" } else { "Pause" })
-      :restart => tab.press("r")
-      :leave_window => {
-        tab.hide()
-        tab.show()
-        forgotten = copy down
-      }
-    }
-
-    for key in Key.all {
-      is_held = tab.count(css(".held.{key.button}")) == 1
-      expect is_held == (down.has(key) and not forgotten.has(key))
-    }
-  }
-}
-
 test "a button that's let go during a pause, or left behind on the street, isn't held afterward" {
   set_time_limit(120s)
   leaves_street = each(false, true)
@@ -75,11 +97,6 @@ test "a button that's let go during a pause, or left behind on the street, isn't
   tab.pointer_up()
   if leaves_street { choose(tab, "Market Day") } else { tab.click("March on") }
   expect tab.count(css(".held")) == 0
-}
-
-fn hold_button(tab: BrowserTab, label: Str) {
-  tab.hover(label)
-  tab.pointer_down()
 }
 
 test "letting go of the button to click March on doesn't make him approve the next petition" {
@@ -103,8 +120,7 @@ test "coming back to the window with the key up doesn't make him approve the nex
   tab = start("Market Day")
   tab.key_down("right")
   wait(4s)
-  tab.hide()
-  tab.show()
+  leave_window(tab)
   tab.key_up("right")
   tab.click("March on")
   wait(500ms)
@@ -120,11 +136,6 @@ test "there's no wait if the key is still held" {
   always(() => prompt(tab) is none, () => pause_and_resume(tab))
   wait(3s)
   expect tab.texts(css(".stamp")) == ["Undecided"]
-}
-
-fn pause_and_resume(tab: BrowserTab) {
-  tab.press("p")
-  tab.press("p")
 }
 
 // Walks for 4 seconds, and lets go during a pause.
@@ -210,10 +221,7 @@ fn evidence(tab: BrowserTab, legs: [Leg], interruption: Interruption?) -> List<T
     none => {}
     some(:by_key) => tab.press("p")
     some(:by_button) => tab.click("Pause")
-    some(:by_leaving) => {
-      tab.hide()
-      tab.show()
-    }
+    some(:by_leaving) => leave_window(tab)
   }
 
   for key in held { tab.key_up(key) }
@@ -268,4 +276,115 @@ test "a second pause doesn't take back what was decided since the first" {
   expect tab.texts(css(".stamp")) == ["Undecided"] and tab.texts(css(".distance")) == ["8 m"]
   pause_and_resume(tab)
   expect tab.texts(css(".stamp")) == ["Undecided"] and tab.texts(css(".distance")) == ["8 m"]
+}
+
+table Key | button: Str {
+  right   | "walk"
+  up      | "up"
+  down    | "down"
+}
+
+type Step = toggle(Key) | press_p | press_escape | click | restart | leave_window | linger
+
+type Mode = marching | paused | waiting
+
+// A slow model of pausing, which is written from README.md's rules. A key that's `down` isn't
+// `held` once the window has been left.
+data Model { mode: Mode = :marching, down: Set<Key> = Set(), held: Set<Key> = Set() }
+
+fn Model.take_step(edit self, tab: BrowserTab, step: Step) {
+  match step {
+    :toggle(key) if @down.has(key) => {
+      tab.key_up(key.name)
+      _ = @down.swap_remove(key)
+      _ = @held.swap_remove(key)
+    }
+    :toggle(key) => {
+      tab.key_down(key.name)
+      @down.add(key)
+      @held.add(key)
+    }
+    :press_p | :press_escape | :click => {
+      if step == :click {
+        tab.click(if @mode == :paused { "March on" } else { "Pause" })
+      } else {
+        tab.press(if step == :press_p { "p" } else { "escape" })
+      }
+
+      @mode = if @mode == :paused { :waiting } else { :paused }
+    }
+    :restart => {
+      tab.press("r")
+      @mode = :marching
+    }
+    :leave_window => {
+      leave_window(tab)
+      @held = Set()
+      @mode = :paused
+    }
+    :linger => {}
+  }
+
+  if @mode == :waiting and @held.size > 0 { @mode = :marching }
+}
+
+type ManySteps = List<Step> where it.size <= 14
+
+test "a move is held for just as long as its key, unless the window is left" (steps: ManySteps) {
+  set_time_limit(120s)
+  tab = start("Market Day")
+  var model = Model {}
+  for step in steps {
+    model.take_step(tab, step)
+    for key in Key.all {
+      expect tab.count(css(".held.{key.button}")) == if model.held.has(key) { 1 } else { 0 }
+    }
+  }
+}
+
+data Street { walked: F64, poses: List<Text?>, stamps: List<Text> }
+
+fn street(tab: BrowserTab) -> Street {
+  Street {
+    walked: centimeters_walked(tab),
+    poses: [".mayor", ".neck", ".nose", ".band"].map(it => tab.attribute(css(it), "transform")),
+    stamps: tab.texts(css(".stamp")),
+  }
+}
+
+type FewSteps = List<Step> where it.size <= 8
+
+test "the street stands still from a pause until a move is held, and never goes back" (
+  steps: FewSteps,
+) {
+  set_time_limit(120s)
+  tab = start("Market Day")
+  tab.set_frame_rate(10)
+  var model = Model {}
+  for step in [Step.toggle(:right)] + steps {
+    before = street(tab)
+    model.take_step(tab, step)
+    now = street(tab)
+    expect step == :restart or now == before
+
+    // Five seconds takes him past a petition.
+    wait(if step == :linger { 5s } else { 300ms })
+    later = street(tab)
+    expect later.walked >= now.walked and now.stamps.size <= later.stamps.size
+    expect later.stamps[..now.stamps.size] == now.stamps
+
+    is_on_line = later.walked == 0.0
+    if model.mode != :marching {
+      expect later == now
+    } else if not is_on_line {
+      expect later != now
+    }
+
+    expect tab.is_visible("March on") == (model.mode == :paused)
+    expect prompt(tab) == match model.mode {
+      :marching | :waiting if is_on_line => some(Prompt.set_off)
+      :waiting => some(Prompt.go_on)
+      else => none
+    }
+  }
 }

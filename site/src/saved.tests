@@ -1,8 +1,6 @@
 import test_tabs { css, open_tab, wait }
 import ./helpers/opening { choose, open_poster, start }
-import ./helpers/playing {
-  Trick, faultless_market_day, pass_petitions, patchy_market_day, play, wait_for_town_hall,
-}
+import ./helpers/playing { Trick, faultless_market_day, leave_window, pass_petitions, patchy_market_day, play, wait_for_town_hall }
 import ./helpers/reading { is_at_town_hall }
 
 with test_tabs
@@ -87,8 +85,7 @@ test "a parade is rated once he reaches the town hall, and not before, however i
     }
     :reload => tab.reload()
     :hidden_and_reloaded => {
-      tab.hide()
-      tab.show()
+      leave_window(tab)
       tab.reload()
     }
   }

@@ -1,29 +1,15 @@
+// P, R, M and Escape: each acts once for each press, whatever else is going on.
 import test_tabs { css, role, wait }
 import ./helpers/opening { choose, start }
+import ./helpers/playing { leave_window }
 
 with test_tabs
 
-test "holding Escape down doesn't undo the pause that it began" {
+test "holding M down doesn't flicker the sound" {
   tab = start("Market Day")
-  tab.key_down("escape")
-  tab.key_repeat("escape")
-  expect tab.is_visible("March on")
-}
-
-test "M mutes and R starts over during a pause" {
-  tab = start("Market Day")
-  plea = tab.texts(css(".plea"))
-  tab.press("p")
-  tab.press("m")
-  tab.press("r")
-  expect tab.texts(css(".plea")) != plea and tab.is_visible("Mute")
-}
-
-test "the browser's shortcut for printing doesn't end a pause" {
-  tab = start("Market Day")
-  tab.press("p")
-  tab.press("ctrl+p")
-  expect tab.is_visible("March on")
+  tab.key_down("m")
+  tab.key_repeat("m")
+  expect tab.is_visible("Mute")
 }
 
 type Effect = toggles_pause | starts_over | toggles_sound | nothing
@@ -93,10 +79,7 @@ test "a tooltip never takes a press from a shortcut, or leaves it one too many" 
   expect tab.is_visible(role(:tooltip))
 
   // This pauses without a press, which would hide the tooltip.
-  if was_paused {
-    tab.hide()
-    tab.show()
-  }
+  if was_paused { leave_window(tab) }
 
   effect = effect_of(key)
   tab.key_down(key)

@@ -60,3 +60,8 @@ pub fn walk_to_paper(tab: BrowserTab) {
   walk_to_town_hall(tab)
   wait(3s)
 }
+
+pub fn leave_window(tab: BrowserTab) {
+  tab.hide()
+  tab.show()
+}
