@@ -1,6 +1,9 @@
 import test_tabs { css, open_tab, wait }
 import ./helpers/opening { choose, open_poster, start }
-import ./helpers/playing { Trick, faultless_market_day, leave_window, pass_petitions, patchy_market_day, play, wait_for_town_hall }
+import ./helpers/playing {
+  Trick, faultless_market_day, leave_window, pass_petitions, patchy_market_day, play,
+  wait_for_town_hall,
+}
 import ./helpers/reading { is_at_town_hall }
 
 with test_tabs

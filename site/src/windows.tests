@@ -1,3 +1,4 @@
+// The poster, the street's screen and the pause screen fit small windows.
 import test_tabs { BoundingBox, BrowserTab, css, open_tab, wait }
 import ./helpers/opening { continue_term, open_poster, saved_form, start }
 import ./helpers/reading { pleas }
@@ -6,45 +7,6 @@ import ./rules/proposals
 import ./rules/samples { strolled_term }
 
 with test_tabs
-
-test "one thumb can sidestep while the other keeps walking" {
-  set_time_limit(120s)
-  tab = start("Market Day")
-  tab.resize(375, 667)
-  tab.finger_down("Hold to walk", 10.0, 10.0, finger: 1)
-  tab.finger_down("Sidestep up", 10.0, 10.0, finger: 2)
-  wait(400ms)
-  tab.finger_up(finger: 2)
-  expect tab.texts(css(".held")) == ["Hold to walk"] and tab.is_visible("shaking")
-  tab.finger_up(finger: 1)
-  expect tab.count(css(".held")) == 0
-}
-
-test "a touch that the phone cancels lets go of its button" {
-  set_time_limit(120s)
-  tab = start("Market Day")
-  tab.finger_down("Hold to walk", 10.0, 10.0)
-  expect tab.count(css(".held")) == 1
-  tab.cancel_touch()
-  expect tab.count(css(".held")) == 0
-}
-
-test "one thumb can tap March on, and then walk on from where he was" {
-  set_time_limit(120s)
-  tab = start("Market Day")
-  tab.resize(375, 667)
-  tab.set_frame_rate(10)
-  tab.finger_down("Hold to walk", 10.0, 10.0)
-  wait(4s)
-  tab.press("p")
-  tab.finger_up()
-  tab.tap("March on")
-  wait(1s)
-  expect tab.count(css(".prompt")) == 1
-  tab.finger_down("Hold to walk", 10.0, 10.0)
-  wait(3s)
-  expect tab.count(css(".prompt")) == 0 and tab.texts(css(".stamp")) == ["Undecided"]
-}
 
 test "the poster and the street fit a small screen" {
   set_time_limit(120s)

@@ -1,4 +1,4 @@
-// The first thumb holds a move, and the second taps.
+// Playing by touch. Where there are two thumbs, the first holds a move and the second taps.
 import test_tabs { BrowserTab, css, wait }
 import ./helpers/opening { start }
 import ./helpers/reading { prompt }
@@ -19,6 +19,45 @@ fn hold_with_first_thumb(tab: BrowserTab, label: Str) {
 fn tap_with_second_thumb(tab: BrowserTab, label: Str) {
   tab.finger_down(label, 15.0, 15.0, finger: 2)
   tab.finger_up(finger: 2)
+}
+
+test "one thumb can sidestep while the other keeps walking" {
+  set_time_limit(120s)
+  tab = start("Market Day")
+  tab.resize(375, 667)
+  tab.finger_down("Hold to walk", 10.0, 10.0, finger: 1)
+  tab.finger_down("Sidestep up", 10.0, 10.0, finger: 2)
+  wait(400ms)
+  tab.finger_up(finger: 2)
+  expect tab.texts(css(".held")) == ["Hold to walk"] and tab.is_visible("shaking")
+  tab.finger_up(finger: 1)
+  expect tab.count(css(".held")) == 0
+}
+
+test "a touch that the phone cancels lets go of its button" {
+  set_time_limit(120s)
+  tab = start("Market Day")
+  tab.finger_down("Hold to walk", 10.0, 10.0)
+  expect tab.count(css(".held")) == 1
+  tab.cancel_touch()
+  expect tab.count(css(".held")) == 0
+}
+
+test "one thumb can tap March on, and then walk on from where he was" {
+  set_time_limit(120s)
+  tab = start("Market Day")
+  tab.resize(375, 667)
+  tab.set_frame_rate(10)
+  tab.finger_down("Hold to walk", 10.0, 10.0)
+  wait(4s)
+  tab.press("p")
+  tab.finger_up()
+  tab.tap("March on")
+  wait(1s)
+  expect tab.count(css(".prompt")) == 1
+  tab.finger_down("Hold to walk", 10.0, 10.0)
+  wait(3s)
+  expect tab.count(css(".prompt")) == 0 and tab.texts(css(".stamp")) == ["Undecided"]
 }
 
 test "a second thumb pauses him in his stride, 2 m short of a bad idea" {
@@ -156,6 +195,20 @@ test "a touch that slides off a button, or that the phone cancels, doesn't press
   }
 
   expect not tab.is_visible("March on")
+}
+
+// README.md gives this as a limit.
+test "a tap that begins alone is lost if another finger lands and lifts before it ends" {
+  set_time_limit(120s)
+  tab = start_on_phone(390, 844)
+  tab.finger_down("Pause", 15.0, 15.0, finger: 2)
+  hold_with_first_thumb(tab, "Hold to walk")
+  tab.finger_up(finger: 1)
+  tab.finger_up(finger: 2)
+  wait(1s)
+  expect not tab.is_visible("March on")
+  tab.tap("Pause")
+  expect tab.is_visible("March on")
 }
 
 test "a thumb that shifts during a pause stays held, until it's lifted" {
