@@ -1,5 +1,6 @@
 import test_tabs { css, open_tab, wait }
 import ./helpers/opening { choose, start }
+import ./helpers/playing { leave_parade }
 import ./helpers/reading { centimeters_walked }
 
 with test_tabs
@@ -85,8 +86,7 @@ test "starting over wipes the decisions, and so does changing to another day" {
   expect tab.texts(css(".progress li")) == ["1", "2", "3", "4", "5", "6"]
   wait(6s)
   expect tab.count(css(".stamp")) == 1
-  tab.click("Pause")
-  tab.click("All parades")
+  leave_parade(tab)
   choose(tab, "Lantern Night")
   expect tab.count(css(".progress li")) == 11 and tab.count(css(".stamp")) == 0
 }

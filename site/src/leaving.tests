@@ -1,7 +1,7 @@
 // Leaving a term, and coming back to it.
 import test_tabs { becomes_true, css, open_tab, wait }
 import ./helpers/opening { choose, continue_term, new_term, open_poster, saved_form }
-import ./helpers/playing { walk_to_paper, walk_to_town_hall }
+import ./helpers/playing { leave_parade, walk_to_paper, walk_to_town_hall }
 import ./helpers/reading { is_at_town_hall, pleas, saved_term }
 import ./rules/samples { plea, strolled_term }
 import ./rules/term { Term }
@@ -29,8 +29,7 @@ test "a parade counts from the town hall on, and until then comes again as it wa
   tab.press("r")
   expect pleas(tab) == asked and tab.count(css(".stamp")) == 0 and saved_term(tab) == after_market
 
-  tab.click("Pause")
-  tab.click("All parades")
+  leave_parade(tab)
   choose(tab, "Market Day")
   walk_to_paper(tab)
   expect tab.is_visible("Walk it again")

@@ -1,7 +1,7 @@
 import test_tabs { css, open_tab, wait }
 import ./helpers/opening { choose, open_poster, start }
 import ./helpers/playing {
-  Trick, faultless_market_day, leave_window, pass_petitions, patchy_market_day, play,
+  Trick, faultless_market_day, leave_parade, leave_window, pass_petitions, patchy_market_day, play,
   wait_for_town_hall,
 }
 import ./helpers/reading { is_at_town_hall }
@@ -82,10 +82,7 @@ test "a parade is rated once he reaches the town hall, and not before, however i
       tab.press("r")
       tab.reload()
     }
-    :poster => {
-      tab.click("Pause")
-      tab.click("All parades")
-    }
+    :poster => leave_parade(tab)
     :reload => tab.reload()
     :hidden_and_reloaded => {
       leave_window(tab)

@@ -1,6 +1,6 @@
 import test_tabs { css }
 import ../helpers/opening { continue_term }
-import ../helpers/playing { walk_to_town_hall }
+import ../helpers/playing { leave_parade, walk_to_town_hall }
 import ../helpers/reading { laws }
 import ../rules/day { Day }
 import ../rules/postbag { Postbag }
@@ -36,8 +36,7 @@ test "a street keeps the laws that stood as its parade started" with test_tabs {
   expect laws(tab) == standing
   walk_to_town_hall(tab)
   expect laws(tab) == standing
-  tab.click("Pause")
-  tab.click("All parades")
+  leave_parade(tab)
   expect laws(tab) == []
   tab.click(css(".ticket.lanterns"))
   expect laws(tab) == []

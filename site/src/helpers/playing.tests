@@ -65,3 +65,8 @@ pub fn leave_window(tab: BrowserTab) {
   tab.hide()
   tab.show()
 }
+
+pub fn leave_parade(tab: BrowserTab) {
+  tab.click("Pause")
+  tab.click("All parades")
+}

@@ -43,6 +43,12 @@ pub fn placards(tab: BrowserTab) -> List<Proposal> {
 
 pub fn pleas(tab: BrowserTab) -> List<Text> { placards(tab).map(it => it.plea) }
 
+// The pleas that are on appeal, which come last along the street.
+pub fn appealed_pleas(tab: BrowserTab) -> List<Text> {
+  asked = pleas(tab)
+  asked[asked.size - tab.count(css(".placard .appeal"))..]
+}
+
 // The pleas whose laws are drawn along the street, in order.
 pub fn laws(tab: BrowserTab) -> List<Text> {
   tab.texts(css(".law .caption")).map(text => {
@@ -56,6 +62,31 @@ pub fn story_numbers(tab: BrowserTab, within: Str = ".paper") -> Text {
   tab.texts(css("{within} .story p:has(q)"))
     .map(line => line.cut(',').0.replace("No. ", ""))
     .join(" ")
+}
+
+// The initial of each petition's answer in the paper, in the order of the route, and the approval.
+pub fn verdicts(tab: BrowserTab, asked: [Text]) -> Text {
+  (printed, rulings) = (tab.texts(css(".story q")), tab.texts(css(".ruling")))
+  if printed.size != asked.size { panic("the paper doesn't list each petition once") }
+  initials = asked.map(it => rulings[printed.find(it) else panic("it's not in the paper")][..1])
+  "{initials.join("")} {tab.texts(css(".approval"))[0]}"
+}
+
+// The number of each story in the Court of Appeal, and what came of it.
+pub fn court(tab: BrowserTab) -> List<Text> {
+  (numbers, lines) = (story_numbers(tab, within: ".court"), tab.texts(css(".court .appeal-result")))
+  List.filled_by(lines.size, i => "{numbers.split(' ').list()[i]} {lines[i]}")
+}
+
+pub fn copies_as_printed(tab: BrowserTab) -> Bool {
+  var expected = "The Wobbling Bugle: mayor’s approval at {tab.texts(css(".approval"))[0]}"
+  opinions = tab.texts(css(".story .opinion"))
+  for i, headline in tab.texts(css(".story h2")) {
+    expected.add("\n{opinions[i].cut(' ').0} {headline}")
+  }
+
+  tab.click("Copy the headlines")
+  tab.copied() == expected
 }
 
 pub data Statute { plea: Text, day: Text, answer: Text, mark: Text }

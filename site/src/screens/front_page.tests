@@ -1,8 +1,6 @@
 import test_tabs { css, wait }
 import ../helpers/opening { continue_term, start }
-import ../helpers/playing {
-  faultless_market_day, pass_petitions, patchy_market_day, play, walk_to_paper,
-}
+import ../helpers/playing { faultless_market_day, pass_petitions, patchy_market_day, play, walk_to_paper }
 import ../helpers/reading { is_at_town_hall, placards }
 import ../rules/samples { strolled_term }
 
