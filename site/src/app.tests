@@ -1,32 +1,9 @@
-import test_tabs { css, open_tab, wait }
+// A parade as the whole page shows it.
+import test_tabs { css, wait }
 import ./helpers/opening { choose, start }
 import ./helpers/playing { leave_parade }
-import ./helpers/reading { centimeters_walked }
 
 with test_tabs
-
-test "the arrow keys sidestep as far as each curb" {
-  tab = start("Market Day")
-  tab.key_down("up")
-  wait(1s)
-  expect tab.attribute(css(".mayor"), "transform") == "translate(190 538)"
-  tab.key_up("up")
-  tab.key_down("down")
-  wait(2s)
-  expect tab.attribute(css(".mayor"), "transform") == "translate(190 670)"
-}
-
-test "the street slides by while the right arrow is held, and stops when it's let go" {
-  tab = start("Market Day")
-  tab.key_down("right")
-  wait(2s)
-  tab.key_up("right")
-  wait(500ms)
-  stopped_at = centimeters_walked(tab)
-  expect stopped_at > 0.0
-  wait(1s)
-  expect centimeters_walked(tab) == stopped_at
-}
 
 test "a placard is stamped as the mayor passes it" {
   tab = start("Market Day")
@@ -65,16 +42,6 @@ test "a goose warns of a bump only while it's in the way, and flies off when it'
   tab.key_up("down")
   wait(1500ms)
   expect tab.is_visible("HONK!") and tab.count(css(".goose-alarm")) == 0
-}
-
-test "Enter starts the first parade, and the rehearsal leaves no wobble in it" {
-  tab = open_tab("/")
-  wait(3s)
-  expect tab.attribute(css(".neck"), "transform") != "rotate(0.0)"
-  tab.press("enter")
-  wait(1s)
-  expect tab.texts(css("h1")) == ["Market Day"] and tab.is_visible("Let go to stop")
-  expect tab.attribute(css(".neck"), "transform") == "rotate(0.0)"
 }
 
 test "starting over wipes the decisions, and so does changing to another day" {

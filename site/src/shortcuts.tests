@@ -1,7 +1,7 @@
 // P, R, M and Escape: each acts once for each press, whatever else is going on.
 import test_tabs { css, role, wait }
 import ./helpers/opening { choose, start }
-import ./helpers/playing { leave_window }
+import ./helpers/playing { leave_window, walk_to_paper }
 
 with test_tabs
 
@@ -104,4 +104,27 @@ test "Escape still acts just once in a later parade" {
   expect tab.is_visible(role(:tooltip))
   tab.press("escape")
   expect tab.is_visible("March on")
+}
+
+test "Escape doesn't pause with Shift, Ctrl or Alt held" {
+  tab = start("Market Day")
+  tab.press("{each("shift", "ctrl", "alt")}+escape")
+  expect not tab.is_visible("March on")
+  tab.press("escape")
+  expect tab.is_visible("March on")
+}
+
+test "the shortcuts do nothing on a paper" {
+  set_time_limit(120s)
+  tab = start("Market Day")
+  tab.set_frame_rate(10)
+  walk_to_paper(tab)
+  stories = tab.texts(css(".story"))
+  for key in ["p", "r", "m", "escape"] {
+    tab.press(key)
+    expect stories.size == 6 and tab.texts(css(".story")) == stories
+  }
+
+  tab.click("Next: Goose Fair")
+  expect tab.is_visible("Unmute") and not tab.is_visible("March on")
 }

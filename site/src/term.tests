@@ -50,6 +50,9 @@ test "holding the right arrow for a whole term loses it to a goose, as the paper
   tab.click("Next: Lantern Night")
   night = pleas(tab)
   expect appealed_pleas(tab) == [fair[1], fair[7], market[3]] and laws(tab).size == 4
+  leave_parade(tab)
+  expect tab.texts(css(".office p")) == ["Next is Lantern Night. A packed route and a quick band."]
+  tab.click("Continue the term")
   walk_to_paper(tab)
   expect verdicts(tab, night) == "UUUUUAAAUUUUUU 42%" and tab.has_text(css(".lead"), "No. 6,")
   expect court(tab) == [
@@ -70,6 +73,7 @@ test "holding the right arrow for a whole term loses it to a goose, as the paper
   tab.reload()
   tab.set_frame_rate(10)
   expect standing(tab) == "5 18 2: 48% −5 43%"
+  expect tab.texts(css(".office p")) == ["Next is Polling Day. No hints from the clerk."]
   tab.click("Continue the term")
   walk_to_paper(tab)
   expect verdicts(tab, polling) == "UUUUUUUUUUU 56%" and tab.is_visible("Tuesday morning")
@@ -86,6 +90,10 @@ test "holding the right arrow for a whole term loses it to a goose, as the paper
   for is_reloaded in [false, true] {
     if is_reloaded {
       tab.reload()
+      expect tab.texts(css(".office p")) == ["The votes are in."]
+      tab.click("Statute book")
+      expect tab.texts(css(".book .vote :is(dt, dd)")) == ["His vote", "49%"]
+      tab.click("Close")
       tab.click("Continue the term")
     }
 

@@ -1,6 +1,7 @@
 import test_tabs { BrowserTab, css, wait }
 import ../helpers/opening { start }
-import ../helpers/reading { pleas }
+import ../helpers/playing { Trick, pass_petitions }
+import ../helpers/reading { is_at_town_hall, pleas }
 
 with test_tabs
 
@@ -38,6 +39,15 @@ test "the clerk's note is about the next placard" {
   wait(6s)
   expect tab.texts(css(".plea")) == [asked[1]]
   expect tab.texts(css(".distance")) == ["10 m"] and tab.texts(css(".advice .tag")) == ["Shake"]
+}
+
+test "past the last petition, the clerk's note points to the town hall, with no distance" {
+  set_time_limit(120s)
+  tab = start("Market Day")
+  pass_petitions(tab, List.filled(6, Trick.stroll))
+  expect not is_at_town_hall(tab) and tab.count(css(".distance")) == 0
+  expect tab.texts(css(".note p"))
+    == ["That was the last petition", "On to the town hall!", "It will all be in tomorrow’s paper."]
 }
 
 test "the clerk asks for moves that are too short to cancel themselves, and a pause says why" {

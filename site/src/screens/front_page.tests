@@ -1,10 +1,14 @@
-import test_tabs { css, wait }
-import ../helpers/opening { continue_term, start }
-import ../helpers/playing { faultless_market_day, pass_petitions, patchy_market_day, play, walk_to_paper }
-import ../helpers/reading { is_at_town_hall, placards }
+import test_tabs { BrowserTab, css, wait }
+import ../helpers/opening { continue_term, new_term, start }
+import ../helpers/playing {
+  faultless_market_day, pass_petitions, patchy_market_day, play, walk_to_paper,
+}
+import ../helpers/reading { Statute, is_at_town_hall, placards }
 import ../rules/samples { strolled_term }
 
 with test_tabs
+
+fn lead_ending(tab: BrowserTab) -> Text { tab.texts(css(".lead p:last-child")).join("") }
 
 test "the paper prints each placard once, with the answer that was stamped on it" {
   set_time_limit(120s)
@@ -51,6 +55,7 @@ test "doing as the clerk says wins Market Day, and the next parade starts afresh
   expect tab.texts(css(".approval")) == ["100%"] and tab.texts(css(".stars")) == ["★★★"]
 
   tab.click("Copy the headlines")
+  expect tab.texts(css(".next-steps button")).last() == "Copied"
   headlines = tab.texts(css(".story h2")).join("\n✓ ")
   expect tab.copied() == "The Wobbling Bugle: mayor’s approval at 100%\n✓ {headlines}"
 
@@ -59,7 +64,18 @@ test "doing as the clerk says wins Market Day, and the next parade starts afresh
   expect tab.texts(css(".distance")) == ["9 m"] and tab.texts(css(".reading")) == ["0%", "0%"]
 }
 
-test "walking straight down the middle bumps the three geese that stand there" {
+test "a stroll through Market Day leads with a dither, and troubles no goose" {
+  set_time_limit(120s)
+  tab = start("Market Day")
+  tab.set_frame_rate(10)
+  walk_to_paper(tab)
+  expect lead_ending(tab)
+    == "The mayor gazed ahead and went by without blinking. "
+      + "“Was that one of them?” asked a voice from his waistcoat."
+  expect tab.has_text(css(".in-brief"), "No geese were inconvenienced.")
+}
+
+test "walking straight down the middle bumps three geese, and leads with a nod at a bad idea" {
   set_time_limit(120s)
   tab = start("Goose Fair")
   tab.set_frame_rate(10)
@@ -67,6 +83,43 @@ test "walking straight down the middle bumps the three geese that stand there" {
   wait(45s)
   expect tab.is_visible("3 geese are consulting a lawyer.")
   expect tab.is_visible("The band kept a respectful distance.")
+  expect tab.texts(css(".approval")) == ["52%"] and tab.has_text(css(".lead"), "No. 2,")
+  expect tab.texts(css(".lead .evidence")) == ["Nod 39%, shake 0%"]
+  expect lead_ending(tab)
+    == "The mayor was clearly seen to nod, and went on agreeing some way down the street. "
+      + "“Oh no, no, no,” said a voice from his waistcoat."
+}
+
+test "keeping to the far curb startles one goose, which the paper and the book both count" {
+  set_time_limit(180s)
+  tab = new_term()
+  walk_to_paper(tab)
+  tab.click("Next: Goose Fair")
+  tab.key_down("up")
+  wait(2s)
+  tab.key_up("up")
+  walk_to_paper(tab)
+  expect tab.has_text(css(".in-brief"), "A goose is consulting its lawyer.")
+  tab.click("Statute book")
+  expect tab.texts(css(".book .sum dt"))
+    == ["Approval in the statute book", "Less 1 goose startled", "His vote so far"]
+  expect tab.texts(css(".book .sum dd")) == ["45%", "−1", "44%"]
+}
+
+test "the paper counts each time that the band walks into him" {
+  set_time_limit(120s)
+  tab = start("Market Day")
+  tab.set_frame_rate(10)
+  for _ in 0..2 {
+    tab.key_down("right")
+    wait(3s)
+    tab.key_up("right")
+    wait(10s)
+  }
+
+  walk_to_paper(tab)
+  expect tab.has_text(css(".in-brief"), "The band walked into the mayor 2 times.")
+  expect tab.texts(css(".approval")) == ["40%"]
 }
 
 test "a player who takes one step and gives up still gets a full paper" {
