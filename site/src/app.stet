@@ -1,11 +1,10 @@
 // A game in which the player walks a papier-mache mayor, whose springy head makes the laws.
-import browser
 import widgets/dialog { ConfirmDialog }
-import widgets/shortcuts { Command }
 import ./art/confetti { Confetti }
 import ./art/scene { Scene }
 import ./game
 import ./input
+import ./keys
 import ./rules/carnival { Carnival }
 import ./rules/newspaper
 import ./rules/parade { Parade }
@@ -44,45 +43,8 @@ claim before saved.enter_parade(minutes) { Carnival.minutes returned some(minute
 // A term is only forgotten once it's over, or the player has agreed to resign.
 claim before saved.forget_term(term) { term.next_day() is none or dialog.confirm returned true }
 
-type Shortcut = pause | restart | mute
-
-const commands: List<Command<Shortcut>> = [
-  Command { id: :pause, label: "Pause", keys: "p" },
-  Command { id: :restart, label: "Start over", keys: "r" },
-  Command { id: :mute, label: "Sound", keys: "m" },
-]
-
-var listener = shortcuts.Listener()
-
-fn press_key(event: KeyEvent) {
-  if game.phase is not :marching | :paused | :waiting { return }
-
-  // Moves come first, since on some layouts the key for a sidestep types R.
-  if input.press_key(event) { return }
-
-  shortcut = @listener.press(input.with_latin_letter(event), commands) else return
-  if event.repeat { return }
-  match shortcut {
-    :pause => toggle_pause()
-    :restart => game.restart()
-    :mute => saved.toggle_sound()
-  }
-}
-
-fn toggle_pause() {
-  if game.phase is :paused { game.resume() } else { game.pause() }
-}
-
-fn press_escape(event: browser.KeyboardEvent) {
-  if event.ctrl_key or event.meta_key or event.alt_key or event.shift_key { return }
-
-  // This goes for a repeat too, or the browser would let it close the dialog.
-  event.prevent_default()
-  if not event.repeat { toggle_pause() }
-}
-
 view Page() {
-  <main class="light" on.keydown={press_key(event)} on.keyup={input.release_key(event)}>
+  <main class="light" on.keydown={keys.press(event)} on.keyup={keys.release(event)}>
     match game.phase {
       :choosing => <div class="lobby"><Stage/><Poster/><ConfirmDialog/></div>
       :marching | :paused | :waiting => <Street/>
@@ -93,18 +55,13 @@ view Page() {
 }
 
 view Street() {
-  // A tooltip keeps Escape from every element's handler, so it has to be heard on its way down.
-  task hear_escape {
-    window.on_keydown(event => if event.key == "Escape" { press_escape(event) }, capture: true)
-  }
-
   <TopBar/>
   <Stage/>
   <Dashboard parade={game.parade} day={game.day}/>
   <Soundtrack/>
 
   // A keydown never leaves a dialog.
-  if game.phase is :paused { <PauseDialog on.keydown={press_key(event)}/> }
+  if game.phase is :paused { <PauseDialog on.keydown={keys.press(event)}/> }
 }
 
 view Stage() {

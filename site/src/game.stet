@@ -21,6 +21,7 @@ pub live day = @carnival.day
 pub live parade = @carnival.parade
 pub live term = @carnival.term
 pub live laws = @term?.laws() else []
+pub live is_on_street = @phase is :marching | :paused | :waiting
 pub live can_restart = @carnival.can_restart()
 
 pub fn start(chosen: Day) { @carnival.start(chosen) }
@@ -86,10 +87,13 @@ task go_on {
   @carnival.go_on()
 }
 
-pub fn go_to_poster() {
-  // The buttons are about to go, and can't then report a finger that's lifted.
+pub fn go_to_poster() { @carnival.go_to_poster() }
+
+// The walking buttons go with the street, and can't then report a finger that's lifted.
+task let_go {
+  run while not @is_on_street
+
   input.release_all()
-  @carnival.go_to_poster()
 }
 
 var wants_less_motion = Window.matches_media("(prefers-reduced-motion: reduce)")
@@ -119,9 +123,6 @@ task go_to_press {
   if @carnival.approval() is some(approval) { saved.record_approval(@day, approval) }
   if @carnival.minutes() is some(minutes) { saved.enter_parade(minutes) }
   await sleep(curtain_call)
-
-  // The buttons are about to go, and can't then report a finger that's lifted.
-  input.release_all()
   @carnival.go_to_press()
 }
 

@@ -1,16 +1,7 @@
 // What the player is holding down.
-import browser { RegExp }
 import ./rules/walker { Controls, Sidestep }
 
 pub type Move = walk | up | down
-
-// These are physical keys, so W, S and D are in the same place on every layout.
-table move_for(code: Str) -> Move? {
-  "ArrowRight" or "KeyD" => :walk
-  "ArrowUp" or "KeyW"    => :up
-  "ArrowDown" or "KeyS"  => :down
-  else                   => none
-}
 
 type Holder = keyboard(code: Text) | pointer(id: Int)
 
@@ -33,26 +24,9 @@ pub fn is_held(move: Move) -> Bool { @held.any((_, other) => other == move) }
 // Both sidesteps together count, though they take him nowhere.
 pub live is_any_held = Move.all.any(move => is_held(move))
 
-// Returns false if the key isn't for a move.
-pub fn press_key(event: KeyEvent) -> Bool {
-  if event.ctrl or event.meta or event.alt { return false }
-  move = move_for(event.code) else return false
-  event.prevent_default()
-  @held[:keyboard(event.code)] = move
-  true
-}
+pub fn press_key(code: Str, move: Move) { @held[:keyboard(code)] = move }
 
-// Marks count, since some alphabets' vowels are marks, such as the one on a Hindi keyboard's R.
-const non_latin_letter = `^(?!\p{sc=Latin}|\p{sc=Common}|\p{sc=Inherited})[\p{Letter}\p{Mark}]`
-
-// A key that types a non-Latin letter stands for the letter in its place on a US keyboard.
-pub fn with_latin_letter(event: KeyEvent) -> KeyEvent {
-  if not RegExp(non_latin_letter, "u").test(event.key) { return event }
-  letter = event.code.strip_prefix("Key") else return event
-  KeyEvent { ..event, key: letter.lower_ascii() }
-}
-
-pub fn release_key(event: KeyEvent) { _ = @held.swap_remove(:keyboard(event.code)) }
+pub fn release_key(code: Str) { _ = @held.swap_remove(:keyboard(code)) }
 
 pub fn press_button(event: PointerEvent, move: Move) { @held[:pointer(event.id)] = move }
 

@@ -73,16 +73,6 @@ test "a button walks while it's held, and lets go even if the pointer has slid o
   expect tab.texts(css(".distance")) == ["6 m"] and tab.count(css(".held")) == 0
 }
 
-test "letting go of one of two keys for the same move keeps him walking" {
-  tab = start("Market Day")
-  tab.key_down("right")
-  tab.key_down("d")
-  tab.key_up("right")
-  expect tab.texts(css(".held")) == ["Hold to walk"]
-  tab.key_up("d")
-  expect tab.count(css(".held")) == 0
-}
-
 // Market Day's band gains 29 centimeters a second on a mayor who stands still.
 test "the band's gauge fills as the band closes in" {
   tab = start("Market Day")
