@@ -5,7 +5,7 @@ limits site
   may connect to self
 
   // The rules and the drawings can't see the keys.
-  only site/src/app, site/src/game, site/src/keys, site/src/screens/dashboard may use site/src/input.stet
-  only site/src/app may use site/src/keys.stet
+  only site/src/game, site/src/keys, site/src/screens/dashboard may use site/src/input.stet
+  only site/src/app, site/src/screens/street may use site/src/keys.stet
 
 ui site/

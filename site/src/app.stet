@@ -1,21 +1,17 @@
 // A game in which the player walks a papier-mache mayor, whose springy head makes the laws.
 import widgets/dialog { ConfirmDialog }
-import ./art/confetti { Confetti }
-import ./art/scene { Scene }
 import ./game
-import ./input
 import ./keys
 import ./rules/carnival { Carnival }
 import ./rules/newspaper
 import ./rules/parade { Parade }
 import ./rules/spring { Spring }
 import ./saved
-import ./screens/dashboard { Dashboard }
 import ./screens/front_page { MorningAfter }
 import ./screens/poster { Poster }
 import ./screens/result { ElectionResult }
-import ./screens/top_bar { PauseDialog, TopBar }
-import ./sound/soundtrack { Soundtrack }
+import ./screens/stage { Stage }
+import ./screens/street { Street }
 
 // No handler moves the head. Only the passing of time does, through the walker.
 claim never uses Carnival.tick except [game.march]
@@ -52,32 +48,4 @@ view Page() {
       :facing_voters(election) => <ElectionResult election={election}/>
     }
   </main>
-}
-
-view Street() {
-  <TopBar/>
-  <Stage/>
-  <Dashboard parade={game.parade} day={game.day}/>
-  <Soundtrack/>
-
-  // A keydown never leaves a dialog.
-  if game.phase is :paused { <PauseDialog on.keydown={keys.press(event)}/> }
-}
-
-view Stage() {
-  // No drawing can tilt the head by looking at the keys.
-  claim never uses input.is_held
-
-  <div class="stage" class.waiting={game.phase is :waiting}>
-    <Scene parade={game.parade} day={game.day} laws={game.laws}/>
-    if game.is_at_town_hall { <Confetti/> }
-    if game.phase is :marching | :waiting and game.parade.walker.distance == 0 {
-      <p class="prompt">"Hold " <kbd>"→"</kbd> " to set off" <small>"Let go to stop"</small></p>
-    } else if game.phase is :waiting {
-      <p class="prompt go-on" role="status">
-        "Hold " <kbd>"→"</kbd> " to go on"
-        <small>"or any key or button that walks or sidesteps"</small>
-      </p>
-    }
-  </div>
 }
