@@ -1,5 +1,5 @@
 // A whole visit to the game, from the poster through a parade to its newspaper.
-import ./day { Day }
+import ./day { Day, last_day }
 import ./election { Election }
 import ./head { Head }
 import ./newspaper { Newspaper, is_report_of }
@@ -21,6 +21,7 @@ pub type Phase =
 // The page keeps one of these, and can only change it by the methods here.
 pub type Carnival {
   pub readonly phase: Phase,
+  // The poster keeps the day that was last played, for its backdrop and for what it offers first.
   pub readonly day: Day,
   pub readonly parade: Parade,
   // The term as it stood when this parade started. It's none for a single parade.
@@ -93,8 +94,10 @@ pub fn Carnival.serve(edit self, term: Term) {
     @parade = parade
   } else {
     @phase = :facing_voters(election.hold(term) else panic("there's a parade left"))
-    @day = :polling
     @parade = rehearsal()
+
+    // The result belongs to the term's last day, even after a reload or a single parade.
+    @day = last_day
   }
 
   @term = term

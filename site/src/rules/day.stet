@@ -1,4 +1,5 @@
 // The carnival's four parades. A route is the same every time, but its proposals change.
+import random
 import ./band { Pace }
 import ./goose { Goose }
 import ./head { Answer }
@@ -10,24 +11,34 @@ import ./statute_book { Decision }
 import ./units { centimeter, meter }
 import ./walker { Across }
 
-pub table Day | weekday: Str | morning_after: Str | title: Str      | band_pace: Pace {
-  market      | "Friday"     | "Saturday"         | "Market Day"    | 120
-  goose_fair  | "Saturday"   | "Sunday"           | "Goose Fair"    | 280
-  lanterns    | "Sunday"     | "Monday"           | "Lantern Night" | 440
-  polling     | "Monday"     | "Tuesday"          | "Polling Day"   | 280
+// A term has these days in this order.
+pub table Day | weekday: Str | morning_after: Str | title: Str      | band_pace: Pace | kind: Kind {
+  market      | "Friday"     | "Saturday"         | "Market Day"    | 120             | :revel
+  goose_fair  | "Saturday"   | "Sunday"           | "Goose Fair"    | 280             | :revel
+  lanterns    | "Sunday"     | "Monday"           | "Lantern Night" | 440             | :revel
+  polling     | "Monday"     | "Tuesday"          | "Polling Day"   | 280             | :poll
 }
 
-// Polling Day only comes at the end of a term.
-pub const single_days: List<Day> = [:market, :goose_fair, :lanterns]
+// What sets Polling Day apart. A day that `is_single` can be walked by itself, outside a term. On
+// one that `is_impartial`, the clerk gives no hints. One that `is_shuffled` has its proposals in
+// any order, so that a proposal's place doesn't give its merit away either.
+pub table Kind | is_single: Bool | is_impartial: Bool | is_shuffled: Bool {
+  revel        | true            | false              | false
+  poll         | false           | true               | true
+}
 
-pub fn Day.next_single(self) -> Day? { single_days.get(Int(self) + 1) }
+pub const single_days: List<Day> = Day.all.filter(day => day.kind.is_single)
 
-// The wise answer, if the clerk may let it show. On Polling Day he's impartial until it's too late.
+pub const last_day = Day.all[Day.all.size - 1]
+
+pub fn Day.next_single(self) -> Day? { single_days.first_where(day => Int(day) > Int(self)) }
+
+// The wise answer, if the clerk may let it show. An impartial one waits until it's too late.
 pub fn Day.hint(self, petition: Petition) -> Answer? {
   claim (result is none) == (self == :polling and petition.heard is none)
   claim if result is some(answer) { answer == petition.proposal.merit.wise_answer }
 
-  if self == :polling and petition.heard is none { return none }
+  if @kind.is_impartial and petition.heard is none { return none }
   petition.proposal.merit.wise_answer
 }
 
@@ -84,7 +95,6 @@ const lanterns_route: List<Sight> = [
   :petition(64, :good),
 ]
 
-// A term shuffles these proposals among their places.
 const polling_route: List<Sight> = [
   :petition(10, :good),
   :petition(20, :good),
@@ -108,6 +118,18 @@ fn Day.route(self) -> List<Sight> {
 // Draws a proposal for each of the day's ordinary petitions.
 pub fn Day.draw(self, edit postbag: Postbag) -> List<Proposal> {
   @merits().map(merit => postbag.draw(merit))
+}
+
+// Puts what was drawn in the order that it has in a term.
+pub fn Day.arrange(self, edit drawn: List<Proposal>, edit generator: random.Rng) {
+  if @kind.is_shuffled { generator.shuffle(edit drawn) }
+}
+
+// Whether `draw` and then `arrange` could have given proposals of these merits, in this order.
+pub fn Day.fits(self, proposals: [Proposal]) -> Bool {
+  merits = proposals.map(it => it.merit)
+  if not @kind.is_shuffled { return merits == @merits() }
+  merits.sorted_by(it => Int(it)) == @merits().sorted_by(it => Int(it))
 }
 
 pub fn Day.merits(self) -> List<Merit> { @stops().map(((_, merit)) => merit) }

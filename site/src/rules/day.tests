@@ -15,3 +15,8 @@ test "Polling Day has a petition every 10 meters, no geese, and Goose Fair's ban
     == [3, 3, 2]
   expect parade.geese.is_empty() and parade.band.pace == Day.goose_fair.band_pace
 }
+
+test "each single parade leads on to the next, and none to Polling Day" {
+  expect single_days == [:market, :goose_fair, :lanterns] and last_day == :polling
+  expect Day.all.map(day => day.next_single()) == [:goose_fair, :lanterns, none, none]
+}

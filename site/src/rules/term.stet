@@ -51,28 +51,21 @@ pub fn Term.new(seed: Int) -> Term {
 
   var postbag = Postbag(seed)
   var agenda = Day.all.map(day => day.draw(edit postbag))
-
-  // Otherwise a proposal's place would give its merit away.
   var generator = random.stream(seed, 1)
-  generator.shuffle(edit agenda[Int(Day.polling)])
+  for day in Day.all { day.arrange(edit agenda[Int(day)], edit generator) }
+
   Term { agenda, finished: [] }
 }
 
 // Returns none unless a new term could have drawn this agenda.
 pub fn Term.with_agenda(take agenda: List<List<Proposal>>) -> Term? {
-  if agenda.size != Day.all.size or not Day.all.all(day => fits(agenda[Int(day)], day)) {
+  if agenda.size != Day.all.size or not Day.all.all(day => day.fits(agenda[Int(day)])) {
     return none
   }
 
   pleas = agenda.flat_map(proposals => proposals.map(it => it.plea))
   if Set.of(pleas).size < pleas.size { return none }
   Term { agenda, finished: [] }
-}
-
-fn fits(proposals: [Proposal], day: Day) -> Bool {
-  merits = proposals.map(it => it.merit)
-  if day != :polling { return merits == day.merits() }
-  merits.sorted_by(it => Int(it)) == day.merits().sorted_by(it => Int(it))
 }
 
 // This is none once he has only the voters left to face.

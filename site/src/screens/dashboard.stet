@@ -76,7 +76,7 @@ view ClerksNote(parade: Parade, day: Day) {
             <strong class="tag {wise.name}">{wording.gesture(wise)}</strong>
             " {wording.advice(proposal.merit)}"
           } else {
-            "It’s Polling Day, so the clerk couldn’t possibly say."
+            "It’s {day.title}, so the clerk couldn’t possibly say."
           }
         </p>
       } else {

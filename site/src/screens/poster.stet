@@ -56,7 +56,8 @@ view Office() {
         }
       </p>
     } else {
-      <button class="primary" autofocus={game.day == :polling} on.click={game.begin_term()}>
+      // The focus goes to the ticket of the day that was last played, or here if that day has none.
+      <button class="primary" autofocus={not game.day.kind.is_single} on.click={game.begin_term()}>
         "Serve a term"
       </button>
       <p>"Four parades, and then the voters. Or walk just one:"</p>
