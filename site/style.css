@@ -1,6 +1,6 @@
 @import "stet/look";
 @import "./daylight.css";
-@import "./street_unit.css";
+@import "./street_layouts.css";
 
 @palette { color: #c42f3f; gray: warm }
 

@@ -82,6 +82,28 @@ def check_windows(tab):
             assert street_height(tab) >= 0.75 * usual_height, f"the street is too low {where}"
 
 
+def number(tab, name):
+    return float(tab.each("html", f"getComputedStyle(it).getPropertyValue('{name}')")[0])
+
+
+def check_room(tab):
+    """street_layouts.css has to give each layout's real --narrowest and --strips."""
+    tab.set_default_font(16)
+    for width, height in WINDOWS:
+        tab.resize(width, height)
+        strips = height - street_height(tab)
+        assert strips <= number(tab, "--strips"), f"the strips take {strips} in {width} by {height}"
+
+    # Wherever one layout gives way to a wider one, that's the wider one's narrowest.
+    for height in 300, 1200:
+        found = {}
+        for width in reversed(WIDTHS):
+            tab.resize(width, height)
+            found[number(tab, "--narrowest")] = width
+        *wider, _ = found.items()
+        assert wider and all(given == least for given, least in wider), found
+
+
 def check_follows_setting(tab, selector):
     tab.set_default_font(16)
     usual = font_size(tab, selector)
@@ -102,6 +124,7 @@ with open_tab() as tab:
     tab.send("Emulation.setTouchEmulationEnabled", enabled=True)
     assert tab.texts(".prompt.go-on")
     check_windows(tab)
+    check_room(tab)
 
     # Where there's room, the street's screen follows the setting in full.
     tab.resize(1920, 1080)

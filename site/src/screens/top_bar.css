@@ -1,4 +1,5 @@
-/* Lengths here are in --unit or em, and never in rem. See street_unit.css. */
+/* An em is --unit here, which street_layouts.css sets. A length names --unit only where the text has
+   a size of its own, and never uses rem. */
 .top-bar {
   display: grid;
   grid-template-columns: 1fr minmax(0, auto) 1fr;
@@ -14,9 +15,10 @@ h1 { margin: 0; font: italic bold 1.4em var(--font-heading); white-space: nowrap
 .progress { display: flex; align-items: center; justify-content: center; gap: min(0.3em, 0.8vw); min-width: 0; margin: 0; padding: 0 }
 
 .progress li {
+  --widest: 6.6vw;
   display: grid;
   place-content: center;
-  width: min(1.65 * var(--unit), 6.6vw);
+  width: min(1.65 * var(--unit), var(--widest));
   min-width: 0;
   aspect-ratio: 1;
   margin: 0;
@@ -37,16 +39,4 @@ h1 { margin: 0; font: italic bold 1.4em var(--font-heading); white-space: nowrap
 
 @media (pointer: coarse) {
   .tools button { --side: 2.75em }
-}
-
-@media (max-width: 760px) and (orientation: portrait) {
-  .top-bar { grid-template-columns: 1fr auto }
-  .progress { grid-area: 2 / 1 / 3 / 3 }
-}
-
-@media (max-width: 760px) and (orientation: landscape) {
-  .top-bar { column-gap: 0.5em; padding-inline: 0.5em }
-  h1 { font-size: 1.1em }
-  .progress { gap: 0.2em }
-  .progress li { width: min(1.65 * var(--unit), 3.8vw) }
 }
