@@ -1,8 +1,15 @@
+/* Each sky's color at the horizon, which the poster's tickets have too. */
+:root {
+  --morning-sky: #ddf3f7;
+  --sunset-sky: #ffd98a;
+  --night-sky: #4a3a80;
+}
+
 /* Market Day is in the morning, the Goose Fair at sunset, and Lantern Night after dark.
    Polling Day is overcast. */
 .scene {
   --sky-top: #5db4e8;
-  --sky-bottom: #ddf3f7;
+  --sky-bottom: var(--morning-sky);
   --sun: #fff3b8;
   --star: transparent;
   --cloud: #fff;
@@ -19,7 +26,7 @@
 
 .scene.goose_fair {
   --sky-top: #c8709f;
-  --sky-bottom: #ffd98a;
+  --sky-bottom: var(--sunset-sky);
   --sun: #fff0c2;
   --cloud: #ffdcc4;
   --hill: #c99a7a;
@@ -34,9 +41,9 @@
 
 .scene.lanterns {
   --sky-top: #120f33;
-  --sky-bottom: #4a3a80;
+  --sky-bottom: var(--night-sky);
   --sun: #f4f0dc;
-  --star: #fff6e0;
+  --star: var(--cream);
   --cloud: #3f3775;
   --hill: #2a2858;
   --dusk: #241d55;

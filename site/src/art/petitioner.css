@@ -25,7 +25,7 @@
 }
 
 .cry.wise { fill: var(--gold) }
-.cry.blunder { fill: #ff8d8d }
+.cry.blunder { fill: var(--alarm) }
 
 @media (prefers-reduced-motion: no-preference) {
   .stamp { animation: stamp 160ms ease-in }

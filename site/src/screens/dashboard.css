@@ -20,13 +20,13 @@ p { margin: 0 }
 
 .gauges { display: grid; align-content: center; gap: 0.2em; white-space: nowrap }
 .gauge { display: grid; grid-template-columns: 2.9em 1fr 2.6em; align-items: center; gap: calc(0.4 * var(--unit)) }
-.track { position: relative; height: 1.3em; overflow: hidden; border-radius: 6px; background: #46324a }
+.track { position: relative; height: 1.3em; overflow: hidden; border-radius: 6px; background: var(--plum) }
 .level, .still-zone { position: absolute; inset: 0 auto 0 0 }
 .level { background: oklch(from var(--tone) 0.7 0.17 h) }
-.still-zone { border-right: 2px dashed var(--cream); background: rgb(90 85 196 / 0.45) }
+.still-zone { border-right: 2px dashed var(--cream); background: rgb(from var(--violet) r g b / 0.45) }
 .reading, .gap { text-align: right; font-variant-numeric: tabular-nums }
 .band-gauge .level { background: var(--gold) }
-.band-gauge.shoving .level { background: #ff8d8d }
+.band-gauge.shoving .level { background: var(--alarm) }
 
 /* A high-contrast theme replaces every color but its own. The mark's outline shows it on a level. */
 @media (forced-colors: active) {

@@ -1,5 +1,6 @@
 .breakfast-table {
   --rule: 1px solid #8d8272;
+  --check: rgb(from var(--red) r g b / 0.45);
   display: flex;
   flex: 1;
   flex-direction: column;
@@ -8,8 +9,8 @@
   overflow: hidden auto;
   outline: none;
   background:
-    repeating-linear-gradient(0deg, rgb(201 47 67 / 0.45) 0 2.5rem, transparent 0 5rem),
-    repeating-linear-gradient(90deg, rgb(201 47 67 / 0.45) 0 2.5rem, transparent 0 5rem),
+    repeating-linear-gradient(0deg, var(--check) 0 2.5rem, transparent 0 5rem),
+    repeating-linear-gradient(90deg, var(--check) 0 2.5rem, transparent 0 5rem),
     #f3e3cf;
 }
 
@@ -18,7 +19,7 @@
   margin: auto;
   padding: 1rem clamp(0.9rem, 2.5vw, 2rem) 1.25rem;
   background: #f8f1de;
-  box-shadow: 0.3rem 0.3rem 0 #ddd3b9, 0 0.8rem 2.5rem rgb(43 27 46 / 0.6);
+  box-shadow: 0.3rem 0.3rem 0 #ddd3b9, 0 0.8rem 2.5rem rgb(from var(--ink) r g b / 0.6);
   font: 0.95rem / 1.3 var(--font-heading);
 }
 
@@ -36,7 +37,7 @@ h3, .dateline, .kicker { font: bold 0.75rem var(--font-heading); letter-spacing:
 .kicker { display: flex; flex-wrap: wrap; align-items: center; gap: 0.3rem 0.6rem }
 .appeal { margin-left: auto; padding: 0.1em 0.4em; border: 1.5px solid var(--ink) }
 .appeal-result { font-weight: bold }
-.evidence { color: #655a50; font-style: italic }
+.evidence { color: var(--faded-ink); font-style: italic }
 
 .stories > .lead { display: flex; flex: 5 1 44rem; align-items: center; gap: 1.25rem }
 .lead h2 { font-size: clamp(1.6rem, 3.6vw, 2.4rem); line-height: 1.02; text-transform: uppercase }
@@ -71,10 +72,16 @@ h3, .dateline, .kicker { font: bold 0.75rem var(--font-heading); letter-spacing:
 
 @keyframes hot-off-the-press { from { transform: scale(0.05) rotate(-540deg) } }
 
-/* The statute book opens inside .next-steps, and is then printed in the paper's place. */
+/* These are all of the page's rules for printing. */
 @media print {
+  /* A browser may print no backgrounds. */
+  :global(.tag) { border: 1.5px solid; background: none; color: var(--tone) }
+  :global(:is(html, body, main):has(.paper)) { background: none }
   .breakfast-table { padding: 0; background: none }
-  .breakfast-table:not(:has(:global(dialog))) { display: block; overflow: visible }
+
+  /* The paper runs on over as many sheets as it takes, unless the statute book is open. That opens
+     inside .next-steps, and is printed in the paper's place. */
+  :global(:is(main, .breakfast-table):has(.paper):not(:has(dialog))) { display: block; height: auto; overflow: visible }
 
   /* Taking the animation away would make it play again afterward. */
   .paper { width: auto; padding: 0; background: none; box-shadow: none; transform: none !important }

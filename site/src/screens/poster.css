@@ -12,7 +12,7 @@
   border: 3px solid var(--ink);
   border-radius: 1em;
   background: var(--cream);
-  box-shadow: inset 0 0 0 0.4em var(--cream), inset 0 0 0 0.55em #d63a49, 0 0.6em 0 rgb(43 27 46 / 0.3);
+  box-shadow: inset 0 0 0 0.4em var(--cream), inset 0 0 0 0.55em #d63a49, 0 0.6em 0 rgb(from var(--ink) r g b / 0.3);
   font-size: clamp(0.7rem, min(1.3vw, 2.4vh), 1.5rem);
   line-height: 1.35;
   text-align: center;
@@ -22,7 +22,7 @@ p, ul, h1 { margin: 0 }
 
 .presents { margin-bottom: 0.6em; font: bold 0.8em var(--font-heading); letter-spacing: 0.14em; text-transform: uppercase }
 h1 { font: bold 2.7em / 1 var(--font-heading) }
-h1 span { display: block; rotate: -2deg; color: #c92f43; font-size: 1.55em; font-style: italic; text-shadow: 0.04em 0.04em 0 var(--gold) }
+h1 span { display: block; rotate: -2deg; color: var(--red); font-size: 1.55em; font-style: italic; text-shadow: 0.04em 0.04em 0 var(--gold) }
 .pitch { font: 1.2em / 1.35 var(--font-heading); text-wrap: balance }
 
 .lessons { display: grid; justify-content: center; gap: 0.5em; padding: 0; text-align: left }
@@ -54,9 +54,9 @@ h1 span { display: block; rotate: -2deg; color: #c92f43; font-size: 1.55em; font
 }
 
 .ticket:hover { translate: 0 -2px; box-shadow: 0 6px 0 var(--ink) }
-.ticket.market { background: linear-gradient(#8fd0f2, #ddf3f7) }
-.ticket.goose_fair { background: linear-gradient(#f0a5a8, #ffd98a) }
-.ticket.lanterns { background: linear-gradient(#201a4d, #4a3a80); color: var(--cream) }
+.ticket.market { background: linear-gradient(#8fd0f2, var(--morning-sky)) }
+.ticket.goose_fair { background: linear-gradient(#f0a5a8, var(--sunset-sky)) }
+.ticket.lanterns { background: linear-gradient(#201a4d, var(--night-sky)); color: var(--cream) }
 .ticket strong { font: bold 1.15em / 1.1 var(--font-heading) }
 .weekday { font-size: 0.75em; letter-spacing: 0.1em; text-transform: uppercase }
 .teaser { flex: 1; font-size: 0.85em }

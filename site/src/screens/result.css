@@ -13,7 +13,7 @@
 }
 
 h1, p { margin: 0 }
-h1 { color: #c92f43; font: italic bold 2.3em / 1 var(--font-heading) }
+h1 { color: var(--red); font: italic bold 2.3em / 1 var(--font-heading) }
 
 .choices { display: flex; flex-wrap: wrap; justify-content: center; gap: 0.5rem; font-family: var(--font-sans) }
 

@@ -23,7 +23,7 @@ h1 { margin: 0; font: italic bold 1.4em var(--font-heading); white-space: nowrap
   aspect-ratio: 1;
   margin: 0;
   border-radius: 50%;
-  background: #46324a;
+  background: var(--plum);
   font-size: 0.8em;
   line-height: 1;
 }
@@ -31,10 +31,10 @@ h1 { margin: 0; font: italic bold 1.4em var(--font-heading); white-space: nowrap
 .progress .heard { color: var(--ink); font-size: 1em; font-weight: bold }
 .progress .wise { background: var(--gold) }
 .progress .dither { background: #cbbfce }
-.progress .blunder { background: #ff8d8d }
+.progress .blunder { background: var(--alarm) }
 
 .tools { display: flex; justify-content: end; gap: 0.4em }
-.tools button { --side: 2em; width: var(--side); height: var(--side); min-height: 0; border: 0; background: #46324a; color: var(--cream) }
+.tools button { --side: 2em; width: var(--side); height: var(--side); min-height: 0; border: 0; background: var(--plum); color: var(--cream) }
 .tools :global(svg) { font-size: inherit }
 
 @media (pointer: coarse) {

@@ -5,4 +5,4 @@ p, dl, dd { margin: 0 }
 dt, dd { color: inherit; font: inherit; text-align: left }
 .vote { padding-top: 0.2em; border-top: 4px double var(--ink); font-size: 1.6em; font-weight: bold }
 
-.small-print { color: #655a50; font-size: 0.85em; font-style: italic }
+.small-print { color: var(--faded-ink); font-size: 0.85em; font-style: italic }
