@@ -23,7 +23,7 @@ The buttons do the same for a mouse or two thumbs. Gauges show the nod, the shak
 
 ## The rules
 
-1. **Each petition is answered from the head's larger motion,** as his feet cross its line. It's undecided if both swings are under 20% of a full one. Otherwise a wider nod approves it, and a wider shake rejects it. So does an exact tie, since that leaves the town as it was. A motion's size is the width of its swing, so a head that's rushing through the middle of a nod is still nodding.
+1. **Each petition is answered from the head's larger motion,** as his feet cross its line, on either side of the road. It's undecided if both swings are under 20% of a full one. Otherwise a wider nod approves it, and a wider shake rejects it. So does an exact tie, since that leaves the town as it was. A motion's size is the width of its swing, so a head that's rushing through the middle of a nod is still nodding.
 2. **The newspaper lists every petition exactly once, with that answer.**
 3. **The keys never move the head directly.** Braking makes it nod, swerving makes it shake, and a swing takes three seconds to halve.
 
@@ -49,11 +49,11 @@ Wherever the line is in the second that he takes to set off again, a stop of 0.1
 
 ### A parade
 
-- **A goose stops him dead** if it stands up to 70 cm ahead and less than 34 cm to either side, unless the band is pushing him.
+- **A goose stops him dead** if it stands up to 70 cm ahead and less than 34 cm to either side, unless the band is pushing him. Neither hinders a sidestep.
 - **The band pushes a dawdler** at its own pace, from his first step to the town hall, and so may pass a law. Being walked into from a standstill makes a still head nod by 9% on Market Day, 22% on Goose Fair and 35% on Lantern Night. The last two count, for about half a second and two and a half.
 - **A parade counts from the town hall on,** when the browser saves a single parade's best rating or a term's decisions. He takes a bow there, which the keys don't steer, and the paper comes out by itself. Leaving or starting over during the bow skips only the paper.
 - **A pause changes no answer,** if you go on with the moves that you held. Leaving the window pauses too, and lets go of everything. Otherwise a key or a finger that stays down stays held.
-- **After a pause, the parade waits for a move,** unless one is already held or he's taking his bow. The street stands still, the band is silent, and a prompt says how to go on, or how to set off if he hasn't yet. You can pause, mute or start over meanwhile. Even a tap ends the wait, so going on with only a sidestep makes him brake. To go on with two moves, hold both before the pause ends.
+- **After a pause, the parade waits for a move,** unless one is already held or he's taking his bow. The street stands still, the band is silent, and a prompt says how to go on, or how to set off if he hasn't yet. Meanwhile you can pause, mute, or start over, which ends the wait. Even a tap of a move ends it, so going on with only a sidestep makes him brake. To go on with two moves, hold both before the pause ends.
 
 ### The paper
 
@@ -65,7 +65,7 @@ Wherever the line is in the second that he takes to set off again, a stop of 0.1
 ### A term in office
 
 - **A term is Market Day, Goose Fair, Lantern Night and Polling Day,** in order, each with its paper. No proposal comes up twice in it except on appeal, nor in a first run through the three single parades. A single parade never touches a term, and a term never changes a best rating.
-- **A term's parade is walked to the town hall just once.** If it's left or started over before then, it comes again with the same petitions.
+- **A term's parade is walked to the town hall just once.** If you leave, reload or start over before then, it comes again with the same petitions.
 - **Polling Day** has no geese, and Goose Fair's band. Three good ideas, three bad ones and two traps stand in a shuffled order, every 10 m. No color, chalk or advice hints at a wise answer until the petition has been answered.
 - **The statute book** lists each proposal once, in the order first heard, with that day, its latest answer and the paper's mark for it. Unless it's empty, it shows his vote so far and what it takes to win. During a term, it opens from the poster, the term's papers and the result.
 - **Each parade after the first ends with up to three appeals,** 10 m apart, with the town hall 7 m beyond. They're the book's blunders and then its dithers, each in the book's order. Nothing is appealed twice, and an appeal's answer replaces the book's even if it's worse. The paper says whether it was upheld or overturned, and gives the earlier answer and its day.
@@ -100,7 +100,7 @@ The proofs are about the rules behind the page. They assume that nothing panics.
 - **A pause and its wait leave the parade as it was,** and he waits exactly when he's short of the town hall.
 - **The paper is about the parade just walked,** and has the right lead and the right Court of Appeal. Approval is 100% exactly when every answer is wise. A rating replaces only a worse one for its own day, or one outside 0 to 100.
 - **The clerk hints only at the wise answer,** and withholds it exactly for an unanswered petition on Polling Day.
-- **The book lists every proposal of the finished parades once, with its last answer.** No parade is entered twice, out of turn or short of the town hall, and starting over does nothing once a term's parade is there. Single parades and terms never touch each other's records.
+- **The book lists every proposal of the finished parades once, with its last answer.** No parade is entered twice, out of turn or short of the town hall, and starting over does nothing once a term's parade is there. A term's parade earns no best rating, and a single parade enters nothing in a term.
 - **The appeals are chosen as the rule says,** each is against the answer that the book really had, and the laws in force are those that stand approved.
 - **The vote is the book's approval less the geese,** in the book as in the result, and the election comes only after four parades and gives the right ending. The game forgets a term only once it's over, or the player has said yes to a question.
 
